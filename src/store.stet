@@ -1,0 +1,97 @@
+// Holds all of a ladder's entries in one list, and knows which of them are live.
+//
+// An index refers to entries by position, so an entry that's removed or replaced can't just go.
+// It's marked dead, and stays where it is until `discard` is called for it.
+
+pub data Entry<K, V> { key: K, value: V }
+
+pub type Store<K: Key + Copy + Owned, V: Owned> {
+  pub readonly entries: List<Entry<K, V>> = [],
+  pub readonly live: List<Bool> = [],
+  pub readonly positions: Map<K, Size> = Map(),
+}
+  claim @live.size == @entries.size
+  // The map and the live entries match one to one, so no key is live in two places.
+  claim every key, at in @positions { at < @entries.size and @live[at] and @entries[at].key == key }
+  claim every at, entry in @entries {
+    if @live[at] { @positions.get(entry.key) == at }
+  }
+
+pub fn Store.new() -> Store<K, V> { Store {} }
+
+pub fn Store.get(self, key: K) -> read V? {
+  at = try @positions.get(key)
+  @entries[at].value
+}
+
+// Adds a live entry at the end. If it replaces one, that one dies and its position is returned.
+pub fn Store.put(edit self, take key: K, take value: V) -> Size? {
+  claim result == (old @positions).get(old key)
+  claim identical(@entries, old @entries + [Entry { key: old key, value: old value }])
+  claim @live == hidden(old @live, result) + [true]
+  claim identical(@get(old key), some(old value))
+  claim every other: K {
+    other == old key or identical(@get(other), (old self).get(other))
+  }
+
+  replaced = @positions.put(key, @entries.size)
+  if replaced is some(at) { @live[at] = false }
+  @entries.push(Entry { key, value })
+  @live.push(true)
+  replaced
+}
+
+// Marks the key's entry as dead, and returns its position.
+pub fn Store.hide(edit self, key: K) -> Size? {
+  claim result == (old @positions).get(key)
+  claim identical(@entries, old @entries)
+  claim @live == hidden(old @live, result)
+  claim @get(key) is none
+  claim every other: K {
+    other == key or identical(@get(other), (old self).get(other))
+  }
+
+  at = try @positions.swap_remove(key)
+  @live[at] = false
+  at
+}
+
+// Drops a dead entry. The last entry fills the gap, so at most one key has to be looked up.
+pub fn Store.discard(edit self, at: Size) {
+  require at < @live.size and not @live[at]
+  proved require every later in at + 1..@live.size { @live[later] }
+  claim @entries.size == old @entries.size - 1
+  claim identical(@entries[..at], old @entries[..at]) and @live[..at] == old @live[..at]
+  claim every later in at..@live.size { @live[later] }
+  claim @has_same_contents(old self)
+
+  _ = @entries.swap_remove(at)
+  @live.swap_remove(at)
+  if at < @entries.size { @positions[@entries[at].key] = at }
+}
+
+// Drops every dead entry from `start` on. The entries before it stay where they are.
+pub fn Store.sweep(edit self, start: Size) {
+  require start <= @live.size
+  claim @entries.size == start + (old @live)[start..].count(is_live => is_live)
+  claim identical(@entries[..start], old @entries[..start]) and @live[..start] == old @live[..start]
+  claim every at in start..@live.size { @live[at] }
+  claim @has_same_contents(old self)
+
+  for at in reverse start..@live.size {
+    invariant @live.size == at + (old @live)[at..].count(is_live => is_live)
+    invariant @live[..at] == old @live[..at]
+
+    if not @live[at] { @discard(at) }
+  }
+}
+
+// Whether two stores have the same keys, with the same values.
+pub spec fn Store.has_same_contents(self, other: Store<K, V>) -> Bool {
+  @positions.size == other.positions.size and every key: K { identical(@get(key), other.get(key)) }
+}
+
+// The flags after the entry at `position`, if there is one, has died.
+pub spec fn hidden(live: [Bool], position: Size?) -> [Bool] {
+  if position is some(at) and at < live.size { live.with_item_at(at, false) } else { live }
+}

@@ -1,0 +1,28 @@
+fn store_of(keys: [Str]) -> Store<Text, Int> {
+  var store = Store<Text, Int>.new()
+  for number, key in keys { _ = store.put(key, number) }
+  store
+}
+
+test "a replaced entry stays in its place, dead" {
+  var store = store_of(["a", "b"])
+  expect store.put("a", 7) == 0
+  expect store.get("a") == 7 and store.get("b") == 1
+  expect store.live == [false, true, true] and store.entries[0].value == 0
+}
+
+test "a key can only be hidden once" {
+  var store = store_of(["a", "b"])
+  expect store.hide("b") == 1
+  expect store.hide("b") is none and store.get("b") is none
+  expect store.live == [true, false]
+}
+
+test "a sweep drops the dead from its start on, and still finds the entries that it moved" {
+  var store = store_of(["a", "b", "c", "d", "e", "f"])
+  for key in ["a", "c", "f"] { _ = store.hide(key) }
+  store.sweep(2)
+  expect store.entries.map(entry => entry.key) == ["a", "b", "e", "d"]
+  expect store.live == [false, true, true, true]
+  expect store.get("b") == 1 and store.get("d") == 3 and store.get("e") == 4
+}
