@@ -73,13 +73,13 @@ pub fn Store.discard(edit self, at: Size) {
 // Drops every dead entry from `start` on. The entries before it stay where they are.
 pub fn Store.sweep(edit self, start: Size) {
   require start <= @live.size
-  claim @entries.size == start + (old @live)[start..].count(is_live => is_live)
+  claim @entries.size == start + live_count((old @live)[start..])
   claim identical(@entries[..start], old @entries[..start]) and @live[..start] == old @live[..start]
   claim every at in start..@live.size { @live[at] }
   claim @has_same_contents(old self)
 
   for at in reverse start..@live.size {
-    invariant @live.size == at + (old @live)[at..].count(is_live => is_live)
+    invariant @live.size == at + live_count((old @live)[at..])
     invariant @live[..at] == old @live[..at]
 
     if not @live[at] { @discard(at) }
@@ -95,3 +95,5 @@ pub spec fn Store.has_same_contents(self, other: Store<K, V>) -> Bool {
 pub spec fn hidden(live: [Bool], position: Size?) -> [Bool] {
   if position is some(at) and at < live.size { live.with_item_at(at, false) } else { live }
 }
+
+pub spec fn live_count(live: [Bool]) -> Int { live.count(is_live => is_live) }

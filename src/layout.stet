@@ -1,0 +1,134 @@
+// Divides the store's list into rungs and a buffer, and keeps each rung's index true to it.
+//
+//     [ rung 0                      | rung 1       | rung 2 | buffer ]
+//
+// Since they're neighbors in one list, merging rungs moves nothing but the entries that fill the
+// gaps of dead ones. This module can rebuild, but doesn't decide when to.
+
+import ./store { Entry, Store, live_count }
+
+// The entries in start..end, and the index that was built from them.
+pub data Rung<Index> { start: Size, end: Size, dead: Size, index: Index } where start < end
+
+pub fn Rung.size(self) -> Size { @end - @start }
+
+pub type Layout<K: Key + Copy + Owned, V: Owned, Index: Owned> {
+  pub readonly build: fn([Entry<K, V>]) -> Index,
+  pub readonly store: Store<K, V>,
+  pub readonly rungs: List<Rung<Index>>,
+}
+  // The rungs cover the list up to the buffer, with no gap and no overlap.
+  claim every rung in @rungs { rung.end <= @store.entries.size }
+  claim every number, rung in @rungs { rung.start == start_of(@rungs, number) }
+  claim every j in 0..@rungs.size {
+    every i in 0..j { @rungs[i].end <= @rungs[j].start }
+  }
+  // Each rung knows how many of its entries are dead, and the buffer has none.
+  claim every rung in @rungs {
+    rung.size() - rung.dead == live_count(@store.live[rung.start..rung.end])
+  }
+  claim every at in start_of(@rungs, @rungs.size)..@store.live.size { @store.live[at] }
+  // No index is out of date.
+  claim every rung in @rungs {
+    identical(rung.index, @build(@store.entries[rung.start..rung.end]))
+  }
+
+pub fn Layout.new(take build: fn([Entry<K, V>]) -> Index) -> Layout<K, V, Index> {
+  Layout { build, store: Store.new(), rungs: [] }
+}
+
+pub fn Layout.buffer(self) -> [Entry<K, V>] { @store.entries[start_of(@rungs, @rungs.size)..] }
+
+// Puts an entry in the buffer. Returns true if the key is new.
+pub fn Layout.put(edit self, take key: K, take value: V) -> Bool {
+  claim result == ((old @store).get(old key) is none)
+  claim identical(@store.get(old key), some(old value))
+  claim every other: K {
+    other == old key or identical(@store.get(other), (old @store).get(other))
+  }
+
+  claim have_same_bounds(@rungs, old @rungs)
+
+  replaced = @store.put(key, value) else return true
+  record_death(edit @store, edit @rungs, replaced)
+  false
+}
+
+// Returns true if the key was there.
+pub fn Layout.remove(edit self, key: K) -> Bool {
+  claim result == ((old @store).get(key) is not none)
+  claim @store.get(key) is none
+  claim every other: K {
+    other == key or identical(@store.get(other), (old @store).get(other))
+  }
+
+  claim have_same_bounds(@rungs, old @rungs)
+
+  removed = @store.hide(key) else return false
+  record_death(edit @store, edit @rungs, removed)
+  true
+}
+
+// Counts a dead entry against its rung. No rung's index refers to one in the buffer, so that can
+// go.
+fn record_death<K: Key + Copy + Owned, V: Owned, Index: Owned>(
+  edit store: Store<K, V>,
+  edit rungs: List<Rung<Index>>,
+  at: Size,
+) {
+  proved require every other in start_of(rungs, rungs.size)..store.live.size {
+    other == at or store.live[other]
+  }
+
+  match rungs.find_where(rung => at < rung.end) {
+    some(number) => rungs[number].dead += 1
+    none => store.discard(at)
+  }
+}
+
+// The size of the rung that `rebuild_from(first)` would make.
+pub fn Layout.live_from(self, first: Size) -> Size {
+  require first <= @rungs.size
+  claim result == live_count(@store.live[start_of(@rungs, first)..])
+
+  var live = @buffer().size
+  for number in reverse first..@rungs.size {
+    invariant live == live_count(@store.live[start_of(@rungs, number)..])
+
+    live += @rungs[number].size() - @rungs[number].dead
+  }
+
+  live
+}
+
+// Replaces the rungs from `first` on, and the buffer, with one rung of their live entries. If they
+// have none, it makes no rung.
+pub fn Layout.rebuild_from(edit self, first: Size) {
+  require first <= @rungs.size
+  claim @store.has_same_contents(old @store)
+  claim @buffer().is_empty()
+  claim identical(@rungs[..first], old @rungs[..first])
+  claim @rungs.size == first + Int((old self).live_from(first) > 0)
+  claim every rung in @rungs[first..] {
+    rung.dead == 0 and rung.size() == (old self).live_from(first)
+  }
+
+  start = start_of(@rungs, first)
+  @rungs.truncate(first)  // The old indexes are freed before the new one is built.
+  @store.sweep(start)
+  end = @store.entries.size
+  if start < end {
+    @rungs.push(Rung { start, end, dead: 0, index: @build(@store.entries[start..end]) })
+  }
+}
+
+// Where a rung begins. The number after the last rung's stands for the buffer.
+fn start_of<Index>(rungs: [Rung<Index>], number: Size) -> Size {
+  require number <= rungs.size
+
+  if number == 0 { 0 } else { rungs[number - 1].end }
+}
+
+pub spec fn have_same_bounds<Index>(a: [Rung<Index>], b: [Rung<Index>]) -> Bool {
+  a.size == b.size and every i in 0..a.size { a[i].start == b[i].start and a[i].end == b[i].end }
+}

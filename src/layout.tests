@@ -1,0 +1,48 @@
+// The index is just the keys that it was built from.
+type Letters = Layout<Char, Int, Text>
+
+fn spell(entries: [Entry<Char, Int>]) -> Text { entries.map(entry => "{entry.key}").join("") }
+
+// Makes a rung of each word, and leaves the letters of `buffer` in the buffer.
+fn layout_of(words: [Str], buffer: Str) -> Letters {
+  var layout = Letters.new(spell)
+  for word in words {
+    for letter in word.chars { _ = layout.put(letter, 0) }
+    layout.rebuild_from(layout.rungs.size)
+  }
+
+  for letter in buffer.chars { _ = layout.put(letter, 0) }
+  layout
+}
+
+fn indexes(layout: Letters) -> List<(Text, Size)> {
+  layout.rungs.map(rung => (rung.index, rung.dead))
+}
+
+test "a death is counted against the rung that holds the entry" {
+  var layout = layout_of(["abc", "de"], "")
+  expect layout.remove('c') and not layout.remove('c')
+  expect not layout.put('d', 1) and layout.remove('e')
+  expect indexes(layout) == [("abc", 1), ("de", 2)] and spell(layout.buffer()) == "d"
+}
+
+test "the buffer keeps no dead entries" {
+  var layout = layout_of(["a"], "bcd")
+  expect not layout.put('c', 1) and layout.remove('b')
+  expect spell(layout.buffer()) == "dc" and layout.store.get('c') == 1
+}
+
+test "a rebuild takes in the later rungs and the buffer, and leaves the earlier rungs alone" {
+  var layout = layout_of(["abc", "de", "f"], "g")
+  expect layout.remove('a') and layout.remove('d')
+  expect layout.live_from(1) == 3
+  layout.rebuild_from(1)
+  expect indexes(layout) == [("abc", 1), ("gef", 0)] and layout.buffer().is_empty()
+}
+
+test "no rung is made of nothing" {
+  var layout = layout_of(["ab", "c"], "")
+  expect layout.remove('c')
+  layout.rebuild_from(1)
+  expect indexes(layout) == [("ab", 0)]
+}
