@@ -1,17 +1,118 @@
 // Turns an index that can only be built once into a keyed collection that can be edited.
+//
+// New entries wait in a small buffer. When that fills, it's merged with the smallest of a ladder of
+// ever larger indexes, the rungs. An entry that's removed or replaced stays in its rung, marked as
+// dead, until that rung is rebuilt. This is Bentley and Saxe's logarithmic method.
 
 pub module
 
+import ./src/layout { Layout, Rung }
 import ./src/schedule
 import ./src/store
-
-pub type Percent = schedule.Percent
-
-pub type Growth = schedule.Growth
-
-pub type BufferSize = schedule.BufferSize
 
 // A key and its value. An index is built from a list of these.
 pub type Entry<K, V> = store.Entry<K, V>
 
 pub type Settings = schedule.Settings
+pub type BufferSize = schedule.BufferSize
+pub type Growth = schedule.Growth
+pub type Percent = schedule.Percent
+
+pub type Ladder<K: Key + Copy + Owned, V: Owned, Index: Owned> {
+  pub readonly settings: Settings,
+  layout: Layout<K, V, Index>,
+}
+  claim @layout.buffer().size < @settings.buffer_size
+  claim levels_descend(@layout.rungs, @settings)
+  claim every rung in @layout.rungs { rung.dead * 100 <= rung.size() * @settings.max_dead_percent }
+
+// Makes an empty ladder. `build` makes an index that refers to entries by their positions in the
+// list that it's given. That list is never empty, has no key twice, and is in no particular order.
+pub fn Ladder.new(
+  take build: fn([Entry<K, V>]) -> Index,
+  settings: Settings = Settings {},
+) -> Ladder<K, V, Index> {
+  claim result.settings == settings
+  claim every key: K { result.get(key) is none }
+
+  Ladder { settings, layout: Layout.new(build) }
+}
+
+// The number of keys.
+pub fn Ladder.size(self) -> Size { @layout.store.positions.size }
+
+// Returns the key's newest value. It can't be changed in place, since an index may depend on it.
+pub fn Ladder.get(self, key: K) -> read V? { @layout.store.get(key) }
+
+pub fn Ladder.has(self, key: K) -> Bool {
+  claim result == (@get(key) is not none)
+
+  @layout.store.positions.has(key)
+}
+
+// Adds a key, or replaces its value. Returns true if the key is new.
+pub fn Ladder.put(edit self, take key: K, take value: V) -> ignorable Bool {
+  claim result == not (old self).has(old key)
+  claim identical(@get(old key), some(old value))
+  claim every other: K {
+    other == old key or identical(@get(other), (old self).get(other))
+  }
+
+  claim @size() == (old self).size() + Int(result)
+  claim @settings == old @settings
+
+  is_new = @layout.put(key, value)
+  settle(edit @layout, @settings)
+  is_new
+}
+
+// Removes a key. Returns true if it was there.
+pub fn Ladder.remove(edit self, key: K) -> ignorable Bool {
+  claim result == (old self).has(key)
+  claim @get(key) is none
+  claim every other: K {
+    other == key or identical(@get(other), (old self).get(other))
+  }
+
+  claim @size() == (old self).size() - Int(result)
+  claim @settings == old @settings
+
+  was_there = @layout.remove(key)
+  settle(edit @layout, @settings)
+  was_there
+}
+
+// Does the one rebuild that the settings call for after a change, if any.
+fn settle<K: Key + Copy + Owned, V: Owned, Index: Owned>(
+  edit layout: Layout<K, V, Index>,
+  settings: Settings,
+) {
+  proved require levels_descend(layout.rungs, settings)
+  claim layout.store.has_same_contents(old layout.store)
+  claim layout.buffer().size < settings.buffer_size
+  claim levels_descend(layout.rungs, settings)
+  claim every rung in layout.rungs { not settings.has_too_many_dead(rung.dead, rung.size()) }
+
+  overdue = layout.rungs.find_where(rung => settings.has_too_many_dead(rung.dead, rung.size()))
+  if overdue is none and layout.buffer().size < settings.buffer_size { return }
+
+  // The smaller rungs always go in too. Together they're at most about twice the size of the one
+  // that's overdue, and leaving them out would leave a gap in the list.
+  var first = overdue else layout.rungs.size
+
+  // The new rung absorbs each one that isn't on a higher level. That's all worked out before
+  // anything is built, so that no index is made just to be thrown away.
+  while first > 0
+      and settings.level(layout.rungs[first - 1].size())
+        <= settings.level(layout.live_from(first)) {
+    first -= 1
+  }
+
+  layout.rebuild_from(first)
+}
+
+spec fn levels_descend<Index>(rungs: [Rung<Index>], settings: Settings) -> Bool {
+  every i in 1..rungs.size {
+    settings.level(rungs[i - 1].size()) > settings.level(rungs[i].size())
+  }
+}
