@@ -9,9 +9,13 @@ pub module
 import ./src/layout { Layout, Rung }
 import ./src/schedule
 import ./src/store
+import ./src/view
 
 // A key and its value. An index is built from a list of these.
 pub type Entry<K, V> = store.Entry<K, V>
+
+// The entries that an index was built from, and which of them are still live.
+pub type View<K, V> = view.View<K, V>
 
 pub type Settings = schedule.Settings
 pub type BufferSize = schedule.BufferSize
@@ -80,6 +84,29 @@ pub fn Ladder.remove(edit self, key: K) -> ignorable Bool {
   was_there = @layout.remove(key)
   settle(edit @layout, @settings)
   was_there
+}
+
+// Calls `search` with each rung, largest first, and then `scan` with each entry in the buffer. Both
+// can edit `state`, such as a best answer so far to prune by, and can end the visit by failing.
+pub fn Ladder.visit<K: Key + Copy + Owned, V: Owned, Index: Owned, State: Any, E>(
+  self,
+  edit state: State,
+  search: fn(edit State, Index, View<K, V>) fails E,
+  scan: fn(edit State, Entry<K, V>) fails E,
+) fails E {
+  for rung in @layout.rungs {
+    search(edit state, rung.index, @layout.view(rung.start, rung.end))
+  }
+
+  for entry in @layout.buffer() { scan(edit state, entry) }
+}
+
+// Calls `action` with each key and its value, in no particular order, until a call fails.
+pub fn Ladder.each<K: Key + Copy + Owned, V: Owned, Index: Owned, E>(self, action: fn(K, V) fails E)
+    fails E {
+  for at, entry in @layout.store.entries {
+    if @layout.store.live[at] { action(entry.key, entry.value) }
+  }
 }
 
 // Does the one rebuild that the settings call for after a change, if any.

@@ -44,3 +44,21 @@ test "replacing the same keys forever doesn't fill memory, even with no dead lim
     expect ladder.layout.store.entries.size <= 20
   }
 }
+
+data Stop { key: Int }
+
+test "a visit and a listing end at the first failure" {
+  ladder = numbers(7, Settings { buffer_size: 2 })
+  var calls = 0
+  expect ladder.visit(
+    edit calls,
+    (edit count, index, _) => {
+      count += 1
+      fail Stop { key: index[0].key }
+    },
+    (edit count, _) => count += 1,
+  ) fails Stop { key: 0 }
+
+  expect calls == 1
+  expect ladder.each((key, _) => if key >= 5 { fail Stop { key } }) fails Stop { key: 5 }
+}

@@ -6,6 +6,7 @@
 // gaps of dead ones. This module can rebuild, but doesn't decide when to.
 
 import ./store { Entry, Store, live_count }
+import ./view { View }
 
 // The entries in start..end, and the index that was built from them.
 pub data Rung<Index> { start: Size, end: Size, dead: Size, index: Index } where start < end
@@ -38,6 +39,12 @@ pub fn Layout.new(take build: fn([Entry<K, V>]) -> Index) -> Layout<K, V, Index>
 }
 
 pub fn Layout.buffer(self) -> [Entry<K, V>] { @store.entries[start_of(@rungs, @rungs.size)..] }
+
+pub fn Layout.view(self, start: Size, end: Size) -> View<K, V> {
+  require start <= end <= @store.entries.size
+
+  view.of(@store.entries[start..end], @store.live[start..end])
+}
 
 // Puts an entry in the buffer. Returns true if the key is new.
 pub fn Layout.put(edit self, take key: K, take value: V) -> Bool {

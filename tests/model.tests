@@ -1,5 +1,5 @@
 // Compares a ladder with a Map, through the public calls alone.
-import ladder { Entry, Ladder, Settings }
+import ladder { Entry, Ladder, Settings, View }
 import random
 
 // The index is a copy of the entries, so that a test can see what it was built from.
@@ -26,6 +26,54 @@ fn Pair.check(edit self, key_count: Size) {
   for key in 0..key_count {
     expect @ladder.get(key) == @model.get(key) and @ladder.has(key) == @model.has(key)
   }
+
+  var listed = List<Entry<Int, Int>>()
+  @ladder.each((key, value) => listed.push(Entry { key, value }))
+  @expect_once_each(listed)
+  @check_rungs()
+}
+
+fn Pair.expect_once_each(self, seen: [Entry<Int, Int>]) {
+  expect seen.size == @model.size and Map.of(seen, entry => (entry.key, entry.value)) == @model
+}
+
+// Checks the spec's three rules against what a visit is really shown.
+fn Pair.check_rungs(self) {
+  settings = @ladder.settings
+  var seen = List<Entry<Int, Int>>(), buffered = 0, sizes = List<Size>()
+  @ladder.visit(
+    edit seen,
+    (edit found, index, view) => {
+      live = live_entries(index, view)
+      expect (index.size - live.size) * 100 <= index.size * settings.max_dead_percent
+      found.extend(live)
+      sizes.push(index.size)
+    },
+    (edit found, entry) => {
+      found.push(entry)
+      buffered += 1
+    },
+  )
+
+  @expect_once_each(seen)
+  expect buffered < settings.buffer_size
+  expect sizes.reversed().is_sorted()
+  if sizes.size > 1 {
+    expect settings.buffer_size * settings.growth.pow(sizes.size - 1) <= sizes[0]
+  }
+}
+
+fn live_entries(index: [Entry<Int, Int>], view: View<Int, Int>) -> List<Entry<Int, Int>> {
+  expect not index.is_empty() and view.size() == index.size
+  expect Set.of(index.map(entry => entry.key)).size == index.size
+  var live = List<Entry<Int, Int>>()
+  for position, entry in index {
+    expect view.even_if_dead(position) == entry
+    expect view.is_live(position) == (view.get(position) is not none)
+    if view.get(position) is some(found) { live.push(found) }
+  }
+
+  live
 }
 
 fn Pair.follow(edit self, steps: [Step]) {
