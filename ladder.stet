@@ -86,6 +86,29 @@ pub fn Ladder.remove(edit self, key: K) -> ignorable Bool {
   was_there
 }
 
+// Asks each rung, largest first, and then the buffer, and combines their answers into `empty`.
+// `ask` has to leave out the entries that its view says are dead.
+//
+// This edits the ladder only to keep an index of the buffer, which it builds if the buffer has
+// changed since the last query. `visit` needs no such index.
+pub fn Ladder.query<K: Key + Copy + Owned, V: Owned, Index: Owned, Answer: Owned, E>(
+  edit self,
+  take empty: Answer,
+  ask: fn(Index, View<K, V>) -> Answer fails E,
+  combine: fn(take Answer, take Answer) -> Answer fails E,
+) -> Answer fails E {
+  claim identical(@layout.store, old @layout.store)
+
+  _ = @layout.index_buffer()
+  var answer = empty
+  for rung in @layout.rungs {
+    answer = combine(answer, ask(rung.index, @layout.view(rung.start, rung.end)))
+  }
+
+  index = @layout.buffer_index else return answer
+  combine(answer, ask(index, @layout.view(@layout.buffer_start(), @layout.store.entries.size)))
+}
+
 // Calls `search` with each rung, largest first, and then `scan` with each entry in the buffer. Both
 // can edit `state`, such as a best answer so far to prune by, and can end the visit by failing.
 pub fn Ladder.visit<K: Key + Copy + Owned, V: Owned, Index: Owned, State: Any, E>(

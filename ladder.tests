@@ -62,3 +62,37 @@ test "a visit and a listing end at the first failure" {
   expect calls == 1
   expect ladder.each((key, _) => if key >= 5 { fail Stop { key } }) fails Stop { key: 5 }
 }
+
+fn live_sum(index: [Entry<Int, Int>], view: View<Int, Int>) -> Int {
+  var sum = 0
+  for position, entry in index {
+    if view.is_live(position) { sum += entry.value }
+  }
+
+  sum
+}
+
+fn total(edit ladder: Copies) -> Int { ladder.query(0, live_sum, (a, b) => a + b) }
+
+test "a query sees each change to the buffer" {
+  var ladder = numbers(0, Settings {})
+  expect total(edit ladder) == 0
+  ladder.put(1, 10)
+  ladder.put(2, 5)
+  expect total(edit ladder) == 15
+  ladder.put(1, 20)
+  expect total(edit ladder) == 25
+  ladder.remove(1)
+  expect total(edit ladder) == 5
+}
+
+test "answers are combined from the largest rung down to the buffer" {
+  var ladder = numbers(15, Settings { buffer_size: 2 })
+  expect ladder.query<Text>("", (index, _) => "{index.size}", (a, b) => a + b) == "8421"
+}
+
+test "a query that fails leaves the ladder usable" {
+  var ladder = numbers(5, Settings { buffer_size: 2 })
+  expect ladder.query(0, (index, _) => fail Stop { key: index[0].key }, max) fails Stop { key: 0 }
+  expect total(edit ladder) == 10
+}

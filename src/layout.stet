@@ -17,6 +17,8 @@ pub type Layout<K: Key + Copy + Owned, V: Owned, Index: Owned> {
   pub readonly build: fn([Entry<K, V>]) -> Index,
   pub readonly store: Store<K, V>,
   pub readonly rungs: List<Rung<Index>>,
+  // This is only built on demand, so a run of changes with no query doesn't pay for it.
+  pub readonly buffer_index: Index? = none,
 }
   // The rungs cover the list up to the buffer, with no gap and no overlap.
   claim every rung in @rungs { rung.end <= @store.entries.size }
@@ -33,12 +35,16 @@ pub type Layout<K: Key + Copy + Owned, V: Owned, Index: Owned> {
   claim every rung in @rungs {
     identical(rung.index, @build(@store.entries[rung.start..rung.end]))
   }
+  claim if @buffer_index is some(index) {
+    identical(index, @build(@store.entries[start_of(@rungs, @rungs.size)..]))
+  }
 
 pub fn Layout.new(take build: fn([Entry<K, V>]) -> Index) -> Layout<K, V, Index> {
   Layout { build, store: Store.new(), rungs: [] }
 }
 
-pub fn Layout.buffer(self) -> [Entry<K, V>] { @store.entries[start_of(@rungs, @rungs.size)..] }
+pub fn Layout.buffer_start(self) -> Size { start_of(@rungs, @rungs.size) }
+pub fn Layout.buffer(self) -> [Entry<K, V>] { @store.entries[@buffer_start()..] }
 
 pub fn Layout.view(self, start: Size, end: Size) -> View<K, V> {
   require start <= end <= @store.entries.size
@@ -56,6 +62,7 @@ pub fn Layout.put(edit self, take key: K, take value: V) -> Bool {
 
   claim have_same_bounds(@rungs, old @rungs)
 
+  @buffer_index = none
   replaced = @store.put(key, value) else return true
   record_death(edit @store, edit @rungs, replaced)
   false
@@ -72,6 +79,7 @@ pub fn Layout.remove(edit self, key: K) -> Bool {
   claim have_same_bounds(@rungs, old @rungs)
 
   removed = @store.hide(key) else return false
+  if removed >= start_of(@rungs, @rungs.size) { @buffer_index = none }
   record_death(edit @store, edit @rungs, removed)
   true
 }
@@ -91,6 +99,16 @@ fn record_death<K: Key + Copy + Owned, V: Owned, Index: Owned>(
     some(number) => rungs[number].dead += 1
     none => store.discard(at)
   }
+}
+
+// Gives the buffer an index, unless it has one or is empty. Returns true if it built one.
+pub fn Layout.index_buffer(edit self) -> Bool {
+  claim @buffer().is_empty() or @buffer_index is not none
+  claim identical(@store, old @store) and identical(@rungs, old @rungs)
+
+  if @buffer_index is not none or @buffer().is_empty() { return false }
+  @buffer_index = @build(@buffer())
+  true
 }
 
 // The size of the rung that `rebuild_from(first)` would make.
@@ -122,6 +140,7 @@ pub fn Layout.rebuild_from(edit self, first: Size) {
 
   start = start_of(@rungs, first)
   @rungs.truncate(first)  // The old indexes are freed before the new one is built.
+  @buffer_index = none
   @store.sweep(start)
   end = @store.entries.size
   if start < end {

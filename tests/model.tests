@@ -9,7 +9,7 @@ fn copy_entries(entries: [Entry<Int, Int>]) -> List<Entry<Int, Int>> { copy entr
 
 // With few keys, steps often name the same one.
 type FewKeys = Int where 0 <= it < 12
-type Step = put(FewKeys, Int) | remove(FewKeys)
+type Step = put(FewKeys, Int) | remove(FewKeys) | query
 
 type Pair { ladder: Copies, model: Map<Int, Int> = Map() }
 
@@ -21,7 +21,13 @@ fn Pair.remove(edit self, key: Int) {
   expect @ladder.remove(key) == (@model.swap_remove(key) is not none)
 }
 
-fn Pair.check(edit self, key_count: Size) {
+// This is a step of its own, so that any number of changes can come between two queries.
+fn Pair.query(edit self) {
+  seen = @ladder.query([], live_entries, (a, b) => a + b)
+  @expect_once_each(seen)
+}
+
+fn Pair.check(self, key_count: Size) {
   expect @ladder.size() == @model.size
   for key in 0..key_count {
     expect @ladder.get(key) == @model.get(key) and @ladder.has(key) == @model.has(key)
@@ -81,6 +87,7 @@ fn Pair.follow(edit self, steps: [Step]) {
     match step {
       :put(key, value) => @put(key, value)
       :remove(key) => @remove(key)
+      :query => @query()
     }
 
     @check(12)
@@ -105,6 +112,7 @@ test "a ladder agrees with a Map as it grows, churns and shrinks" {
     for value in 0..400 {
       key = rng.below(150)
       if rng.chance(chance_of_put) { pair.put(key, value) } else { pair.remove(key) }
+      if rng.chance(0.5) { pair.query() }
       pair.check(150)
     }
   }
