@@ -7,6 +7,7 @@
 pub module
 
 import ./src/layout { Layout, Rung }
+import ./src/report { charge }
 import ./src/schedule
 import ./src/store
 import ./src/view
@@ -22,9 +23,16 @@ pub type BufferSize = schedule.BufferSize
 pub type Growth = schedule.Growth
 pub type Percent = schedule.Percent
 
+pub type Report = report.Report
+pub type RungReport = report.RungReport
+pub type Costs = report.Costs
+pub type Cost = report.Cost
+
 pub type Ladder<K: Key + Copy + Owned, V: Owned, Index: Owned> {
   pub readonly settings: Settings,
   layout: Layout<K, V, Index>,
+  changes: Int = 0,
+  costs: Costs = Costs {},
 }
   claim @layout.buffer().size < @settings.buffer_size
   claim levels_descend(@layout.rungs, @settings)
@@ -66,7 +74,8 @@ pub fn Ladder.put(edit self, take key: K, take value: V) -> ignorable Bool {
   claim @settings == old @settings
 
   is_new = @layout.put(key, value)
-  settle(edit @layout, @settings)
+  @changes += 1
+  settle(edit @layout, edit @costs, @settings)
   is_new
 }
 
@@ -81,9 +90,10 @@ pub fn Ladder.remove(edit self, key: K) -> ignorable Bool {
   claim @size() == (old self).size() - Int(result)
   claim @settings == old @settings
 
-  was_there = @layout.remove(key)
-  settle(edit @layout, @settings)
-  was_there
+  if not @layout.remove(key) { return false }
+  @changes += 1
+  settle(edit @layout, edit @costs, @settings)
+  true
 }
 
 // Asks each rung, largest first, and then the buffer, and combines their answers into `empty`.
@@ -99,7 +109,7 @@ pub fn Ladder.query<K: Key + Copy + Owned, V: Owned, Index: Owned, Answer: Owned
 ) -> Answer fails E {
   claim identical(@layout.store, old @layout.store)
 
-  _ = @layout.index_buffer()
+  charge(edit @costs.buffer_size, @layout.index_buffer())
   var answer = empty
   for rung in @layout.rungs {
     answer = combine(answer, ask(rung.index, @layout.view(rung.start, rung.end)))
@@ -132,9 +142,22 @@ pub fn Ladder.each<K: Key + Copy + Owned, V: Owned, Index: Owned, E>(self, actio
   }
 }
 
+// Returns the ladder's shape, and what each setting has cost in rebuilding so far.
+pub fn Ladder.report(self) -> Report {
+  Report {
+    settings: @settings,
+    keys: @size(),
+    buffered: @layout.buffer().size,
+    rungs: @layout.rungs.map(rung => RungReport { size: rung.size(), dead: rung.dead }),
+    changes: @changes,
+    costs: @costs,
+  }
+}
+
 // Does the one rebuild that the settings call for after a change, if any.
 fn settle<K: Key + Copy + Owned, V: Owned, Index: Owned>(
   edit layout: Layout<K, V, Index>,
+  edit costs: Costs,
   settings: Settings,
 ) {
   proved require levels_descend(layout.rungs, settings)
@@ -158,7 +181,15 @@ fn settle<K: Key + Copy + Owned, V: Owned, Index: Owned>(
     first -= 1
   }
 
-  layout.rebuild_from(first)
+  edit cost = if overdue is not none {
+    costs.max_dead_percent
+  } else if first < layout.rungs.size {
+    costs.growth
+  } else {
+    costs.buffer_size
+  }
+
+  charge(edit cost, layout.rebuild_from(first))
 }
 
 spec fn levels_descend<Index>(rungs: [Rung<Index>], settings: Settings) -> Bool {

@@ -101,14 +101,14 @@ fn record_death<K: Key + Copy + Owned, V: Owned, Index: Owned>(
   }
 }
 
-// Gives the buffer an index, unless it has one or is empty. Returns true if it built one.
-pub fn Layout.index_buffer(edit self) -> Bool {
+// Gives the buffer an index, unless it has one or is empty. Returns how many entries it indexed.
+pub fn Layout.index_buffer(edit self) -> Size {
   claim @buffer().is_empty() or @buffer_index is not none
   claim identical(@store, old @store) and identical(@rungs, old @rungs)
 
-  if @buffer_index is not none or @buffer().is_empty() { return false }
+  if @buffer_index is not none or @buffer().is_empty() { return 0 }
   @buffer_index = @build(@buffer())
-  true
+  @buffer().size
 }
 
 // The size of the rung that `rebuild_from(first)` would make.
@@ -127,8 +127,8 @@ pub fn Layout.live_from(self, first: Size) -> Size {
 }
 
 // Replaces the rungs from `first` on, and the buffer, with one rung of their live entries. If they
-// have none, it makes no rung.
-pub fn Layout.rebuild_from(edit self, first: Size) {
+// have none, it makes no rung. Returns how many entries it indexed.
+pub fn Layout.rebuild_from(edit self, first: Size) -> ignorable Size {
   require first <= @rungs.size
   claim @store.has_same_contents(old @store)
   claim @buffer().is_empty()
@@ -146,6 +146,8 @@ pub fn Layout.rebuild_from(edit self, first: Size) {
   if start < end {
     @rungs.push(Rung { start, end, dead: 0, index: @build(@store.entries[start..end]) })
   }
+
+  end - start
 }
 
 // Where a rung begins. The number after the last rung's stands for the buffer.

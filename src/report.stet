@@ -1,0 +1,94 @@
+// What a ladder's rebuilding has cost. It's measured in entries passed to `build`, so the same
+// changes give the same report on any machine.
+
+import unicode
+import ./schedule { Settings }
+
+pub data Cost {
+  builds: Int = 0,
+  // The sizes of those builds, added up.
+  entries: Int = 0,
+  // The size of the largest, which is the longest that one call has had to wait.
+  largest: Int = 0,
+}
+
+// Each build is charged to one of these, named for the setting that called for it.
+pub data Costs {
+  // Indexing the buffer by itself, because it was full or for a query.
+  buffer_size: Cost = Cost {},
+  // Merging a full buffer with one or more rungs.
+  growth: Cost = Cost {},
+  // Rebuilding a rung that had too many dead entries, and whatever was merged with it.
+  max_dead_percent: Cost = Cost {},
+}
+
+pub fn Costs.total(self) -> Cost {
+  parts = [@buffer_size, @growth, @max_dead_percent]
+  var total = Cost {}
+  for part in parts {
+    total.builds += part.builds
+    total.entries += part.entries
+    total.largest = max(total.largest, part.largest)
+  }
+
+  total
+}
+
+// Counts a build. An index is never built from nothing, so a size of 0 means that there was none.
+pub fn charge(edit cost: Cost, size: Size) {
+  if size == 0 { return }
+  cost.builds += 1
+  cost.entries += size
+  cost.largest = max(cost.largest, size)
+}
+
+// A rung's size includes its dead entries.
+pub data RungReport { size: Size, dead: Size }
+
+pub data Report {
+  settings: Settings,
+  keys: Size,
+  buffered: Size,
+  // The largest is first.
+  rungs: List<RungReport>,
+  // The puts so far, and the removals that found their key.
+  changes: Int,
+  costs: Costs,
+}
+
+Report is Shown {
+  fn text(self) -> Text {
+    rows: List<List<Text>> = [
+      ["cause", "builds", "entries", "largest", "per change"],
+      @row("buffer_size {@settings.buffer_size}", @costs.buffer_size),
+      @row("growth {@settings.growth}", @costs.growth),
+      @row("max_dead_percent {@settings.max_dead_percent}", @costs.max_dead_percent),
+      @row("total", @costs.total()),
+    ]
+
+    rungs = if @rungs.is_empty() { "none" } else { @rungs.map(describe).join(" + ") }
+    lines: List<Text> = [
+      "{@keys.with_noun("key")} after {@changes.with_noun("change")}",
+      "rungs: {rungs}",
+      "buffer: {@buffered.with_commas()}",
+      unicode.format_table(rows, [:left, :right, :right, :right, :right]).trim_end(),
+    ]
+
+    lines.join("\n")
+  }
+}
+
+fn Report.row(self, cause: Str, cost: Cost) -> List<Text> {
+  [
+    cause,
+    cost.builds.with_commas(),
+    cost.entries.with_commas(),
+    cost.largest.with_commas(),
+    if @changes == 0 { "-" } else { (F64(cost.entries) / F64(@changes)).to_fixed(2) },
+  ]
+}
+
+fn describe(rung: RungReport) -> Text {
+  size = rung.size.with_commas()
+  if rung.dead == 0 { size } else { "{size} ({rung.dead.with_commas()} dead)" }
+}

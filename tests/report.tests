@@ -1,0 +1,91 @@
+import ladder { Cost, Costs, Entry, Ladder, Settings }
+import random
+
+// The index is the values that it was built from.
+type Values = Ladder<Int, Int, List<Int>>
+
+fn values(entries: [Entry<Int, Int>]) -> List<Int> { entries.map(entry => entry.value) }
+
+fn query(edit ladder: Values) {
+  _ = ladder.query(0, (index, _) => index.size, (a, b) => a + b)
+}
+
+test "each build is charged to the setting that called for it" {
+  var ladder = Values.new(values, Settings { buffer_size: 4 })
+  for key in 0..16 { ladder.put(key, key) }  // This builds 4, 8, 4 and 16.
+  for key in 0..7 { ladder.remove(key) }     // The fifth leaves 11 to rebuild.
+  ladder.remove(99)
+  ladder.put(20, 20)
+  query(edit ladder)
+  expect "{ladder.report()}" == """
+    10 keys after 24 changes
+    rungs: 11 (2 dead)
+    buffer: 1
+    cause                builds  entries  largest  per change
+    buffer_size 4             3        9        4        0.38
+    growth 2                  2       24       16        1.00
+    max_dead_percent 25       1       11       11        0.46
+    total                     6       44       16        1.83
+    """
+}
+
+test "a new ladder has cost nothing, even after a query" {
+  var ladder = Values.new(values)
+  query(edit ladder)
+  expect ladder.report().costs == Costs {}
+  expect "{ladder.report()}".starts_with("0 keys after 0 changes\nrungs: none\n")
+}
+
+test "queries index the buffer once for each time that it has changed" {
+  var ladder = Values.new(values, Settings { buffer_size: 8 })
+  for key in 0..11 { ladder.put(key, key) }
+  query(edit ladder)
+  ladder.remove(0)  // This is in a rung.
+  query(edit ladder)
+  expect ladder.report().costs.buffer_size == Cost { builds: 2, entries: 8 + 3, largest: 8 }
+  ladder.remove(10)
+  query(edit ladder)
+  expect ladder.report().costs.buffer_size == Cost { builds: 3, entries: 8 + 3 + 2, largest: 8 }
+}
+
+fn rung_indexes(ladder: Values) -> List<List<Int>> {
+  var indexes = List<List<Int>>()
+  ladder.visit(edit indexes, (edit found, index, _) => found.push(index), (edit _, _) => {})
+  indexes
+}
+
+// No value is put twice, so an index that wasn't there before a change has just been built.
+test "the report adds up to the indexes that appeared" {
+  settings = Settings { buffer_size: each(1, 5), growth: each(2, 4), max_dead_percent: each(0, 30) }
+  var ladder = Values.new(values, settings), rng = random.new(2), built = List<Int>()
+  for value in 0..500 {
+    before = rung_indexes(ladder)
+    key = rng.below(80)
+    if rng.chance(0.7) { ladder.put(key, value) } else { ladder.remove(key) }
+    for index in rung_indexes(ladder) {
+      if not before.has(index) { built.push(index.size) }
+    }
+  }
+
+  expect ladder.report().costs.total()
+    == Cost { builds: built.size, entries: built.sum(), largest: try built.max() }
+}
+
+test "an entry that's only put is indexed at most once on each level" {
+  var ladder = Values.new(values, Settings { buffer_size: 16 })
+  for key in 0..4096 { ladder.put(key, key) }
+  expect ladder.report().costs.total().entries <= ladder.size() * 9
+}
+
+// A schedule that went by size alone would merge and split the same rungs again and again.
+test "changes on the edge of a large merge stay cheap" {
+  var ladder = Values.new(values, Settings { buffer_size: 4 })
+  for key in 0..1023 { ladder.put(key, key) }
+  before = ladder.report().costs.total().entries
+  for _ in 0..1000 {
+    ladder.put(-1, 0)
+    ladder.remove(-1)
+  }
+
+  expect ladder.report().costs.total().entries - before == 1024
+}
