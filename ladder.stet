@@ -6,8 +6,8 @@
 
 pub module
 
-import ./src/layout { Layout, Rung }
-import ./src/report { charge }
+import ./src/layout { Layout, Rung, have_same_bounds }
+import ./src/report { Cause, charge }
 import ./src/schedule
 import ./src/store
 import ./src/view
@@ -75,8 +75,34 @@ pub fn Ladder.put(edit self, take key: K, take value: V) -> ignorable Bool {
 
   is_new = @layout.put(key, value)
   @changes += 1
-  settle(edit @layout, edit @costs, @settings)
+  (cause, built) = settle(edit @layout, @settings)
+  charge(edit @costs, cause, built)
   is_new
+}
+
+// Puts each pair in turn, so a key's last value wins, but builds at most one index.
+pub fn Ladder.put_all(edit self, take pairs: List<(K, V)>) {
+  claim every key: K {
+    identical(@get(key), last_value(old pairs, key, (old self).get(key)))
+  }
+
+  claim @settings == old @settings
+
+  @changes += pairs.size
+  for done, (key, value) in take pairs {
+    invariant have_same_bounds(@layout.rungs, old @layout.rungs)
+    invariant every other: K {
+      identical(
+        @layout.store.get(other),
+        last_value((old pairs)[..done], other, (old self).get(other)),
+      )
+    }
+
+    _ = @layout.put(key, value)
+  }
+
+  (_, built) = settle(edit @layout, @settings)
+  charge(edit @costs, :bulk, built)
 }
 
 // Removes a key. Returns true if it was there.
@@ -92,8 +118,23 @@ pub fn Ladder.remove(edit self, key: K) -> ignorable Bool {
 
   if not @layout.remove(key) { return false }
   @changes += 1
-  settle(edit @layout, edit @costs, @settings)
+  (cause, built) = settle(edit @layout, @settings)
+  charge(edit @costs, cause, built)
   true
+}
+
+// Puts every live entry in one rung, and frees the memory of the rest. Until the next change, a
+// query then searches just one index, with nothing dead in it.
+pub fn Ladder.compact(edit self) {
+  claim every key: K { identical(@get(key), (old self).get(key)) }
+  claim @size() == (old self).size()
+  claim @layout.rungs.size <= 1 and @layout.buffer().is_empty()
+  claim every rung in @layout.rungs { rung.dead == 0 }
+  claim @settings == old @settings
+
+  is_compact = @layout.rungs is [only] and only.dead == 0 and @layout.buffer().is_empty()
+  if not is_compact { charge(edit @costs, :bulk, @layout.rebuild_from(0)) }
+  @layout.shrink_to_fit()
 }
 
 // Asks each rung, largest first, and then the buffer, and combines their answers into `empty`.
@@ -109,7 +150,7 @@ pub fn Ladder.query<K: Key + Copy + Owned, V: Owned, Index: Owned, Answer: Owned
 ) -> Answer fails E {
   claim identical(@layout.store, old @layout.store)
 
-  charge(edit @costs.buffer_size, @layout.index_buffer())
+  charge(edit @costs, :buffer, @layout.index_buffer())
   var answer = empty
   for rung in @layout.rungs {
     answer = combine(answer, ask(rung.index, @layout.view(rung.start, rung.end)))
@@ -154,12 +195,12 @@ pub fn Ladder.report(self) -> Report {
   }
 }
 
-// Does the one rebuild that the settings call for after a change, if any.
+// Does the one rebuild that the settings call for after a change, if any. Returns its cause and its
+// size, which is 0 if nothing was built.
 fn settle<K: Key + Copy + Owned, V: Owned, Index: Owned>(
   edit layout: Layout<K, V, Index>,
-  edit costs: Costs,
   settings: Settings,
-) {
+) -> (Cause, Size) {
   proved require levels_descend(layout.rungs, settings)
   claim layout.store.has_same_contents(old layout.store)
   claim layout.buffer().size < settings.buffer_size
@@ -167,7 +208,7 @@ fn settle<K: Key + Copy + Owned, V: Owned, Index: Owned>(
   claim every rung in layout.rungs { not settings.has_too_many_dead(rung.dead, rung.size()) }
 
   overdue = layout.rungs.find_where(rung => settings.has_too_many_dead(rung.dead, rung.size()))
-  if overdue is none and layout.buffer().size < settings.buffer_size { return }
+  if overdue is none and layout.buffer().size < settings.buffer_size { return (:buffer, 0) }
 
   // The smaller rungs always go in too. Together they're at most about twice the size of the one
   // that's overdue, and leaving them out would leave a gap in the list.
@@ -181,19 +222,26 @@ fn settle<K: Key + Copy + Owned, V: Owned, Index: Owned>(
     first -= 1
   }
 
-  edit cost = if overdue is not none {
-    costs.max_dead_percent
-  } else if first < layout.rungs.size {
-    costs.growth
+  is_merge = first < layout.rungs.size
+  cause: Cause = if overdue is not none {
+    :too_many_dead
+  } else if is_merge {
+    :merge
   } else {
-    costs.buffer_size
+    :buffer
   }
 
-  charge(edit cost, layout.rebuild_from(first))
+  (cause, layout.rebuild_from(first))
 }
 
 spec fn levels_descend<Index>(rungs: [Rung<Index>], settings: Settings) -> Bool {
   every i in 1..rungs.size {
     settings.level(rungs[i - 1].size()) > settings.level(rungs[i].size())
   }
+}
+
+// The value in the last pair that has this key, or else the one that it had before.
+spec fn last_value<K: Key, V>(pairs: [(K, V)], key: K, before: V?) -> V? {
+  last = pairs.last() else return before
+  if last.0 == key { some(last.1) } else { last_value(pairs[..pairs.size - 1], key, before) }
 }

@@ -150,6 +150,8 @@ pub fn Layout.rebuild_from(edit self, first: Size) -> ignorable Size {
   end - start
 }
 
+pub fn Layout.shrink_to_fit(edit self) { @store.shrink_to_fit() }
+
 // Where a rung begins. The number after the last rung's stands for the buffer.
 fn start_of<Index>(rungs: [Rung<Index>], number: Size) -> Size {
   require number <= rungs.size

@@ -20,10 +20,14 @@ pub data Costs {
   growth: Cost = Cost {},
   // Rebuilding a rung that had too many dead entries, and whatever was merged with it.
   max_dead_percent: Cost = Cost {},
+  // Whatever `put_all` and `compact` built, which is the caller's choice more than a setting's.
+  bulk: Cost = Cost {},
 }
 
+pub type Cause = buffer | merge | too_many_dead | bulk
+
 pub fn Costs.total(self) -> Cost {
-  parts = [@buffer_size, @growth, @max_dead_percent]
+  parts = [@buffer_size, @growth, @max_dead_percent, @bulk]
   var total = Cost {}
   for part in parts {
     total.builds += part.builds
@@ -35,8 +39,15 @@ pub fn Costs.total(self) -> Cost {
 }
 
 // Counts a build. An index is never built from nothing, so a size of 0 means that there was none.
-pub fn charge(edit cost: Cost, size: Size) {
+pub fn charge(edit costs: Costs, cause: Cause, size: Size) {
   if size == 0 { return }
+  edit cost = match cause {
+    :buffer => costs.buffer_size
+    :merge => costs.growth
+    :too_many_dead => costs.max_dead_percent
+    :bulk => costs.bulk
+  }
+
   cost.builds += 1
   cost.entries += size
   cost.largest = max(cost.largest, size)
@@ -63,6 +74,7 @@ Report is Shown {
       @row("buffer_size {@settings.buffer_size}", @costs.buffer_size),
       @row("growth {@settings.growth}", @costs.growth),
       @row("max_dead_percent {@settings.max_dead_percent}", @costs.max_dead_percent),
+      @row("put_all and compact", @costs.bulk),
       @row("total", @costs.total()),
     ]
 

@@ -86,6 +86,12 @@ pub fn Store.sweep(edit self, start: Size) {
   }
 }
 
+pub fn Store.shrink_to_fit(edit self) {
+  @entries.shrink_to_fit()
+  @live.shrink_to_fit()
+  @positions.shrink_to_fit()
+}
+
 // Whether two stores have the same keys, with the same values.
 pub spec fn Store.has_same_contents(self, other: Store<K, V>) -> Bool {
   @positions.size == other.positions.size and every key: K { identical(@get(key), other.get(key)) }

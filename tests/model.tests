@@ -9,12 +9,17 @@ fn copy_entries(entries: [Entry<Int, Int>]) -> List<Entry<Int, Int>> { copy entr
 
 // With few keys, steps often name the same one.
 type FewKeys = Int where 0 <= it < 12
-type Step = put(FewKeys, Int) | remove(FewKeys) | query
+type Step = put(FewKeys, Int) | remove(FewKeys) | put_all(List<(FewKeys, Int)>) | compact | query
 
 type Pair { ladder: Copies, model: Map<Int, Int> = Map() }
 
 fn Pair.put(edit self, key: Int, value: Int) {
   expect @ladder.put(key, value) == (@model.put(key, value) is none)
+}
+
+fn Pair.put_all(edit self, pairs: [(Int, Int)]) {
+  @ladder.put_all(pairs)
+  for (key, value) in pairs { @model[key] = value }
 }
 
 fn Pair.remove(edit self, key: Int) {
@@ -87,6 +92,8 @@ fn Pair.follow(edit self, steps: [Step]) {
     match step {
       :put(key, value) => @put(key, value)
       :remove(key) => @remove(key)
+      :put_all(pairs) => @put_all(pairs.map(((key, value)) => (Int(key), value)))
+      :compact => @ladder.compact()
       :query => @query()
     }
 
@@ -112,6 +119,11 @@ test "a ladder agrees with a Map as it grows, churns and shrinks" {
     for value in 0..400 {
       key = rng.below(150)
       if rng.chance(chance_of_put) { pair.put(key, value) } else { pair.remove(key) }
+      if rng.chance(0.01) {
+        pair.put_all(List.filled_by(rng.below(60), n => (rng.below(150), n)))
+      }
+
+      if rng.chance(0.005) { pair.ladder.compact() }
       if rng.chance(0.5) { pair.query() }
       pair.check(150)
     }

@@ -25,6 +25,7 @@ test "each build is charged to the setting that called for it" {
     buffer_size 4             3        9        4        0.38
     growth 2                  2       24       16        1.00
     max_dead_percent 25       1       11       11        0.46
+    put_all and compact       0        0        0        0.00
     total                     6       44       16        1.83
     """
 }
@@ -46,6 +47,18 @@ test "queries index the buffer once for each time that it has changed" {
   ladder.remove(10)
   query(edit ladder)
   expect ladder.report().costs.buffer_size == Cost { builds: 3, entries: 8 + 3 + 2, largest: 8 }
+}
+
+test "a batch is one build, and compacting twice is one more" {
+  var ladder = Values.new(values, Settings { buffer_size: 4 })
+  ladder.put_all(List.filled_by(100, n => (n % 90, n)))
+  expect ladder.size() == 90 and ladder.get(3) == 93
+  ladder.remove(0)
+  ladder.compact()
+  ladder.compact()
+  report = ladder.report()
+  expect report.costs == Costs { bulk: Cost { builds: 2, entries: 90 + 89, largest: 90 } }
+  expect report.changes == 101 and report.rungs.map(rung => (rung.size, rung.dead)) == [(89, 0)]
 }
 
 fn rung_indexes(ladder: Values) -> List<List<Int>> {
