@@ -30,7 +30,7 @@ pub type Cost = report.Cost
 
 pub type Ladder<K: Key + Copy + Owned, V: Owned, Index: Owned> {
   pub readonly settings: Settings,
-  layout: Layout<K, V, Index>,
+  internal readonly layout: Layout<K, V, Index>,
   changes: Int = 0,
   costs: Costs = Costs {},
 }
@@ -44,7 +44,7 @@ pub fn Ladder.new(
   take build: fn([Entry<K, V>]) -> Index,
   settings: Settings = Settings {},
 ) -> Ladder<K, V, Index> {
-  claim result.settings == settings
+  claim result.settings == settings and result.size() == 0
   claim every key: K { result.get(key) is none }
 
   Ladder { settings, layout: Layout.new(build) }
@@ -185,6 +185,14 @@ pub fn Ladder.each<K: Key + Copy + Owned, V: Owned, Index: Owned, E>(self, actio
 
 // Returns the ladder's shape, and what each setting has cost in rebuilding so far.
 pub fn Ladder.report(self) -> Report {
+  // The number of rungs is logarithmic: the largest is at least buffer_size * growth^(rungs - 1).
+  claim result.rungs.size == @layout.rungs.size
+  claim result.rungs.size <= 1
+      or @settings.buffer_size * @settings.growth.power(result.rungs.size - 1)
+        <= result.rungs[0].size by {
+    levels_bound_height(@layout.rungs, @settings)
+  }
+
   Report {
     settings: @settings,
     keys: @size(),
@@ -244,4 +252,18 @@ spec fn levels_descend<Index>(rungs: [Rung<Index>], settings: Settings) -> Bool 
 spec fn last_value<K: Key, V>(pairs: [(K, V)], key: K, before: V?) -> V? {
   last = pairs.last() else return before
   if last.0 == key { some(last.1) } else { last_value(pairs[..pairs.size - 1], key, before) }
+}
+
+proof fn levels_bound_height<Index>(rungs: [Rung<Index>], settings: Settings) {
+  require levels_descend(rungs, settings)
+  claim rungs.size <= 1 or settings.level_start(rungs.size - 1) <= rungs[0].size()
+
+  if rungs.size > 1 {
+    prove every i in 0..rungs.size {
+      settings.level(rungs[i].size()) + i <= settings.level(rungs[0].size())
+    }
+
+    prove settings.level(rungs[rungs.size - 1].size()) >= 0
+    power_grows_with_exponent(settings.growth, rungs.size - 1, settings.level(rungs[0].size()))
+  }
 }
