@@ -153,10 +153,10 @@ pub fn Ladder.query<K: Key + Copy + Owned, V: Owned, Index: Owned, Answer: Owned
   charge(edit @costs, :buffer, @layout.index_buffer())
   var answer = empty
   for rung in @layout.rungs {
-    answer = combine(answer, ask(rung.index, @layout.view(rung.start, rung.end)))
+    answer = combine(answer, ask(rung.built.index, @layout.view(rung.start, rung.end)))
   }
 
-  index = @layout.buffer_index else return answer
+  index = @layout.buffer_index?.index else return answer
   combine(answer, ask(index, @layout.view(@layout.buffer_start(), @layout.store.entries.size)))
 }
 
@@ -169,7 +169,7 @@ pub fn Ladder.visit<K: Key + Copy + Owned, V: Owned, Index: Owned, State: Any, E
   scan: fn(edit State, Entry<K, V>) fails E,
 ) fails E {
   for rung in @layout.rungs {
-    search(edit state, rung.index, @layout.view(rung.start, rung.end))
+    search(edit state, rung.built.index, @layout.view(rung.start, rung.end))
   }
 
   for entry in @layout.buffer() { scan(edit state, entry) }
@@ -242,7 +242,10 @@ fn settle<K: Key + Copy + Owned, V: Owned, Index: Owned>(
   (cause, layout.rebuild_from(first))
 }
 
-spec fn levels_descend<Index>(rungs: [Rung<Index>], settings: Settings) -> Bool {
+spec fn levels_descend<K: Owned, V: Owned, Index: Owned>(
+  rungs: [Rung<K, V, Index>],
+  settings: Settings,
+) -> Bool {
   every i in 1..rungs.size {
     settings.level(rungs[i - 1].size()) > settings.level(rungs[i].size())
   }
@@ -254,7 +257,10 @@ spec fn last_value<K: Key, V>(pairs: [(K, V)], key: K, before: V?) -> V? {
   if last.0 == key { some(last.1) } else { last_value(pairs[..pairs.size - 1], key, before) }
 }
 
-proof fn levels_bound_height<Index>(rungs: [Rung<Index>], settings: Settings) {
+proof fn levels_bound_height<K: Owned, V: Owned, Index: Owned>(
+  rungs: [Rung<K, V, Index>],
+  settings: Settings,
+) {
   require levels_descend(rungs, settings)
   claim rungs.size <= 1 or settings.level_start(rungs.size - 1) <= rungs[0].size()
 

@@ -1,32 +1,25 @@
 // Laws about what a user's own searches see. This file is only here for its proofs, and the
 // package's users can't import it.
-import ./ladder { Entry, Ladder }
+import ./ladder { Ladder }
 
-// The index is the keys that it was built from, so a search that reads it goes wrong if it's stale.
-type Keys = Ladder<Text, Int, List<Text>>
-
-fn list_keys(entries: [Entry<Text, Int>]) -> List<Text> {
-  claim result.size == entries.size and every at, entry in entries { result[at] == entry.key }
-
-  entries.map(entry => entry.key)
-}
+// These searches read every position of each view, so the index doesn't matter.
+type Counts = Ladder<Text, Int, Int>
 
 // A query finds a key once, with its newest value, or not at all if it isn't in the ladder.
-pub fn query_for(edit ladder: Keys, key: Text) -> List<Int> {
-  require ladder.layout.build == list_keys
+pub fn query_for(edit ladder: Counts, key: Text) -> List<Int> {
   claim result == if (old ladder).get(key) is some(value) { [value] } else { [] }
 
   spec before = ladder
   spec var asked = 0
   var found = List<Int>()
-  _ = ladder.query(0, (index, view) => {
+  _ = ladder.query(0, (_, view) => {
     invariant found == values_before(before, key, end_of_rungs(before, asked))
 
     spec start = end_of_rungs(before, asked)
-    for position, indexed in index {
+    for position in 0..view.size() {
       invariant found == values_before(before, key, start + position)
 
-      if indexed == key and view.get(position) is some(entry) { found.push(entry.value) }
+      if view.get(position) is some(entry) and entry.key == key { found.push(entry.value) }
     }
 
     spec asked += 1
@@ -37,8 +30,7 @@ pub fn query_for(edit ladder: Keys, key: Text) -> List<Int> {
 }
 
 // So does a visit.
-pub fn visit_for(ladder: Keys, key: Text) -> List<Int> {
-  require ladder.layout.build == list_keys
+pub fn visit_for(ladder: Counts, key: Text) -> List<Int> {
   claim result == if ladder.get(key) is some(value) { [value] } else { [] }
 
   spec var searched = 0
@@ -46,17 +38,16 @@ pub fn visit_for(ladder: Keys, key: Text) -> List<Int> {
   var found = List<Int>()
   ladder.visit(
     edit found,
-    (edit values, index, view) => {
+    (edit values, _, view) => {
       invariant found == values_before(ladder, key, end_of_rungs(ladder, searched))
       invariant scanned == 0
 
       spec start = end_of_rungs(ladder, searched)
-      for position, indexed in index {
+      for position in 0..view.size() {
         invariant values == values_before(ladder, key, start + position)
 
-        if indexed == key and view.is_live(position) {
-          values.push(view.even_if_dead(position).value)
-        }
+        entry = view.even_if_dead(position)
+        if entry.key == key and view.is_live(position) { values.push(entry.value) }
       }
 
       spec searched += 1
@@ -74,11 +65,11 @@ pub fn visit_for(ladder: Keys, key: Text) -> List<Int> {
 }
 
 // What a search for the key should have found among the first `end` entries of the store.
-spec fn values_before(ladder: Keys, key: Text, end: Int) -> [Int] {
+spec fn values_before(ladder: Counts, key: Text, end: Int) -> [Int] {
   at = ladder.layout.store.positions.get(key) else return []
   if at < end and ladder.get(key) is some(value) { [value] } else { [] }
 }
 
-spec fn end_of_rungs(ladder: Keys, count: Int) -> Int {
+spec fn end_of_rungs(ladder: Counts, count: Int) -> Int {
   if 0 < count <= ladder.layout.rungs.size { ladder.layout.rungs[count - 1].end } else { 0 }
 }

@@ -24,6 +24,8 @@ pub fn KdTree.new(points: [Point]) -> KdTree {
 }
 
 fn arrange(edit nodes: [Node], by_x: Bool) {
+  decreases nodes.size
+
   if nodes.size <= 1 { return }
   nodes.sort_by_int(node => coordinate(node.point, by_x))
   middle = nodes.size / 2
@@ -46,6 +48,8 @@ pub fn KdTree.nearest(
 type Search { target: Point, limit: Int, best: Hit? = none }
 
 fn Search.descend(edit self, nodes: [Node], by_x: Bool, is_wanted: fn(Int) -> Bool) {
+  decreases nodes.size
+
   if nodes.is_empty() { return }
   middle = nodes.size / 2
   node = nodes[middle]

@@ -5,20 +5,26 @@
 // Since they're neighbors in one list, merging rungs moves nothing but the entries that fill the
 // gaps of dead ones. This module can rebuild, but doesn't decide when to.
 
+import ./built { Built }
 import ./store { Entry, Store, live_count }
 import ./view { View }
 
 // The entries in start..end, and the index that was built from them.
-pub data Rung<Index> { start: Size, end: Size, dead: Size, index: Index } where start < end
+pub data Rung<K: Owned, V: Owned, Index: Owned> {
+  start: Size,
+  end: Size,
+  dead: Size,
+  built: Built<K, V, Index>,
+} where start < end
 
 pub fn Rung.size(self) -> Size { @end - @start }
 
 pub type Layout<K: Key + Copy + Owned, V: Owned, Index: Owned> {
   pub readonly build: fn([Entry<K, V>]) -> Index,
   pub readonly store: Store<K, V>,
-  pub readonly rungs: List<Rung<Index>>,
+  pub readonly rungs: List<Rung<K, V, Index>>,
   // This is only built on demand, so a run of changes with no query doesn't pay for it.
-  pub readonly buffer_index: Index? = none,
+  pub readonly buffer_index: Built<K, V, Index>? = none,
 }
   // The rungs cover the list up to the buffer, with no gap and no overlap.
   claim every rung in @rungs { rung.end <= @store.entries.size }
@@ -33,10 +39,10 @@ pub type Layout<K: Key + Copy + Owned, V: Owned, Index: Owned> {
   claim every at in start_of(@rungs, @rungs.size)..@store.live.size { @store.live[at] }
   // No index is out of date.
   claim every rung in @rungs {
-    identical(rung.index, @build(@store.entries[rung.start..rung.end]))
+    identical(rung.built.source, @store.entries[rung.start..rung.end])
   }
-  claim if @buffer_index is some(index) {
-    identical(index, @build(@store.entries[start_of(@rungs, @rungs.size)..]))
+  claim if @buffer_index is some(built) {
+    identical(built.source, @store.entries[start_of(@rungs, @rungs.size)..])
   }
 
 pub fn Layout.new(take build: fn([Entry<K, V>]) -> Index) -> Layout<K, V, Index> {
@@ -88,7 +94,7 @@ pub fn Layout.remove(edit self, key: K) -> Bool {
 // go.
 fn record_death<K: Key + Copy + Owned, V: Owned, Index: Owned>(
   edit store: Store<K, V>,
-  edit rungs: List<Rung<Index>>,
+  edit rungs: List<Rung<K, V, Index>>,
   at: Size,
 ) {
   proved require every other in start_of(rungs, rungs.size)..store.live.size {
@@ -107,7 +113,7 @@ pub fn Layout.index_buffer(edit self) -> Size {
   claim identical(@store, old @store) and identical(@rungs, old @rungs)
 
   if @buffer_index is not none or @buffer().is_empty() { return 0 }
-  @buffer_index = @build(@buffer())
+  @buffer_index = Built.new(@buffer(), @build)
   @buffer().size
 }
 
@@ -144,7 +150,7 @@ pub fn Layout.rebuild_from(edit self, first: Size) -> ignorable Size {
   @store.sweep(start)
   end = @store.entries.size
   if start < end {
-    @rungs.push(Rung { start, end, dead: 0, index: @build(@store.entries[start..end]) })
+    @rungs.push(Rung { start, end, dead: 0, built: Built.new(@store.entries[start..end], @build) })
   }
 
   end - start
@@ -153,12 +159,15 @@ pub fn Layout.rebuild_from(edit self, first: Size) -> ignorable Size {
 pub fn Layout.shrink_to_fit(edit self) { @store.shrink_to_fit() }
 
 // Where a rung begins. The number after the last rung's stands for the buffer.
-fn start_of<Index>(rungs: [Rung<Index>], number: Size) -> Size {
+fn start_of<K: Owned, V: Owned, Index: Owned>(rungs: [Rung<K, V, Index>], number: Size) -> Size {
   require number <= rungs.size
 
   if number == 0 { 0 } else { rungs[number - 1].end }
 }
 
-pub spec fn have_same_bounds<Index>(a: [Rung<Index>], b: [Rung<Index>]) -> Bool {
+pub spec fn have_same_bounds<K: Owned, V: Owned, Index: Owned>(
+  a: [Rung<K, V, Index>],
+  b: [Rung<K, V, Index>],
+) -> Bool {
   a.size == b.size and every i in 0..a.size { a[i].start == b[i].start and a[i].end == b[i].end }
 }

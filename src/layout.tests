@@ -16,7 +16,7 @@ fn layout_of(words: [Str], buffer: Str) -> Letters {
 }
 
 fn indexes(layout: Letters) -> List<(Text, Size)> {
-  layout.rungs.map(rung => (rung.index, rung.dead))
+  layout.rungs.map(rung => (rung.built.index, rung.dead))
 }
 
 test "a death is counted against the rung that holds the entry" {
