@@ -209,17 +209,16 @@ fn settle<K: Key + Copy + Owned, V: Owned, Index: Owned>(
   edit layout: Layout<K, V, Index>,
   settings: Settings,
 ) -> (Cause, Size) {
-  proved require levels_descend(layout.rungs, settings)
   claim layout.store.has_same_contents(old layout.store)
   claim layout.buffer().size < settings.buffer_size
-  claim levels_descend(layout.rungs, settings)
+  claim if levels_descend(old layout.rungs, settings) { levels_descend(layout.rungs, settings) }
   claim every rung in layout.rungs { not settings.has_too_many_dead(rung.dead, rung.size()) }
 
   overdue = layout.rungs.find_where(rung => settings.has_too_many_dead(rung.dead, rung.size()))
   if overdue is none and layout.buffer().size < settings.buffer_size { return (:buffer, 0) }
 
-  // The smaller rungs always go in too. Together they're at most about twice the size of the one
-  // that's overdue, and leaving them out would leave a gap in the list.
+  // The smaller rungs always go in too. Leaving them out would leave a gap in the list, and since
+  // they're on lower levels, they only add a constant factor to the work.
   var first = overdue else layout.rungs.size
 
   // The new rung absorbs each one that isn't on a higher level. That's all worked out before

@@ -97,10 +97,6 @@ fn record_death<K: Key + Copy + Owned, V: Owned, Index: Owned>(
   edit rungs: List<Rung<K, V, Index>>,
   at: Size,
 ) {
-  proved require every other in start_of(rungs, rungs.size)..store.live.size {
-    other == at or store.live[other]
-  }
-
   match rungs.find_where(rung => at < rung.end) {
     some(number) => rungs[number].dead += 1
     none => store.discard(at)

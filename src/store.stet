@@ -59,15 +59,15 @@ pub fn Store.hide(edit self, key: K) -> Size? {
 // Drops a dead entry. The last entry fills the gap, so at most one key has to be looked up.
 pub fn Store.discard(edit self, at: Size) {
   require at < @live.size and not @live[at]
-  proved require every later in at + 1..@live.size { @live[later] }
   claim @entries.size == old @entries.size - 1
   claim identical(@entries[..at], old @entries[..at]) and @live[..at] == old @live[..at]
-  claim every later in at..@live.size { @live[later] }
+  claim at == @live.size
+    or @live == (old @live).with_item_at(at, (old @live)[@live.size])[..@live.size]
   claim @has_same_contents(old self)
 
   _ = @entries.swap_remove(at)
   @live.swap_remove(at)
-  if at < @entries.size { @positions[@entries[at].key] = at }
+  if at < @entries.size and @live[at] { @positions[@entries[at].key] = at }
 }
 
 // Drops every dead entry from `start` on. The entries before it stay where they are.
