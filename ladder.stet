@@ -149,6 +149,7 @@ pub fn Ladder.query<K: Key + Copy + Owned, V: Owned, Index: Owned, Answer: Owned
   combine: fn(take Answer, take Answer) -> Answer fails E,
 ) -> Answer fails E {
   claim identical(@layout.store, old @layout.store)
+  claim @settings == old @settings
 
   charge(edit @costs, :buffer, @layout.index_buffer())
   var answer = empty

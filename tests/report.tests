@@ -102,3 +102,21 @@ test "changes on the edge of a large merge stay cheap" {
 
   expect ladder.report().costs.total().entries - before == 1024
 }
+
+// There are about 10 levels for a put to climb. A rebuild for deaths needs a fifth of its rung to
+// have died, and the smaller rungs about double it, so each removal pays for 10 entries too.
+test "a sliding window of keys costs a few entries for each change" {
+  var ladder = Values.new(values, Settings { buffer_size: 4, max_dead_percent: 20 })
+  drops_oldest = each(true, false)
+  for key in 0..2048 { ladder.put(key, key) }
+  var keys = List.filled_by(2048, key => key), rng = random.new(4)
+  for key in 2048..12_000 {
+    slot = if drops_oldest { key % 2048 } else { rng.below(2048) }
+    ladder.remove(replace(edit keys[slot], key))
+    ladder.put(key, key)
+  }
+
+  costs = ladder.report().costs
+  expect costs.buffer_size.entries + costs.growth.entries <= 12_000 * 10
+  expect costs.max_dead_percent.entries <= (12_000 - 2048) * 10
+}
