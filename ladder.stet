@@ -265,6 +265,7 @@ proof fn levels_bound_height<K: Owned, V: Owned, Index: Owned>(
   claim rungs.size <= 1 or settings.level_start(rungs.size - 1) <= rungs[0].size()
 
   if rungs.size > 1 {
+    // Each rung is at least one level below the last, and no level is below 0.
     prove every i in 0..rungs.size {
       settings.level(rungs[i].size()) + i <= settings.level(rungs[0].size())
     }

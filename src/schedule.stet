@@ -26,7 +26,6 @@ pub fn Settings.level(self, size: Size) -> Int {
   var level = 0, rest = size / @buffer_size
   while rest >= @growth {
     invariant level >= 0 and rest >= 0 and level + rest <= size
-    invariant level == 0 or rest >= 1
     invariant rest * @level_start(level) <= size < (rest + 1) * @level_start(level)
     decreases rest
 
