@@ -3,10 +3,10 @@
 import ./ladder { Ladder }
 
 // These searches read every position of each view, so the index doesn't matter.
-type Counts = Ladder<Text, Int, Int>
+type Counts = Ladder<Int, Int, Int>
 
 // A query finds a key once, with its newest value, or not at all if it isn't in the ladder.
-pub fn query_for(edit ladder: Counts, key: Text) -> List<Int> {
+pub fn query_for(edit ladder: Counts, key: Int) -> List<Int> {
   claim result == if (old ladder).get(key) is some(value) { [value] } else { [] }
 
   spec before = ladder
@@ -30,7 +30,7 @@ pub fn query_for(edit ladder: Counts, key: Text) -> List<Int> {
 }
 
 // So does a visit.
-pub fn visit_for(ladder: Counts, key: Text) -> List<Int> {
+pub fn visit_for(ladder: Counts, key: Int) -> List<Int> {
   claim result == if ladder.get(key) is some(value) { [value] } else { [] }
 
   spec var searched = 0
@@ -65,7 +65,7 @@ pub fn visit_for(ladder: Counts, key: Text) -> List<Int> {
 }
 
 // What a search for the key should have found among the first `end` entries of the store.
-spec fn values_before(ladder: Counts, key: Text, end: Int) -> [Int] {
+spec fn values_before(ladder: Counts, key: Int, end: Int) -> [Int] {
   at = ladder.layout.store.positions.get(key) else return []
   if at < end and ladder.get(key) is some(value) { [value] } else { [] }
 }
