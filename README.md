@@ -77,7 +77,7 @@ total                   533   99,155    4,767        5.07
 
 Changes are cheap on average, but now and then one of them rebuilds everything, as `largest` shows. With `max_dead_percent` at 0, every removal or replacement rebuilds the rung that it hits.
 
-bench/main.stet times a million entries (`stet build bench/main.stet -o tmp/bench && tmp/bench`). On one machine, a put took 0.2 µs of the ladder's own time, and 1.1 µs with the demo's k-d tree. Finding the nearest point took 5 µs by `query` and 2.4 µs by `visit`, where a scan took 1,200 µs.
+bench/main.stet times a million entries (`stet build bench/main.stet -o tmp/bench && tmp/bench`). On one machine, a put took about 0.2 µs of the ladder's own time, and 1.1 µs with the demo's k-d tree. Finding the nearest point took about 5 µs by `query` and 3 µs by `visit`, where a scan took 1,200 µs.
 
 ## What's proved
 - `get` returns the value that was put last, or none after a removal. No `put`, `put_all`, `remove` or `compact` changes any other key, whatever it rebuilds.
