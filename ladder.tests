@@ -63,6 +63,22 @@ test "a visit and a listing end at the first failure" {
   expect ladder.each((key, _) => if key >= 5 { fail Stop { key } }) fails Stop { key: 5 }
 }
 
+test "a visit ends at the first failure of its scan" {
+  ladder = numbers(7, Settings { buffer_size: 4 })
+  last = each(4, 5, 6)
+  var scanned = List<Int>()
+  expect ladder.visit(
+    edit scanned,
+    (edit _, _, _) => {},
+    (edit keys, entry) => {
+      keys.push(entry.key)
+      if entry.key >= last { fail Stop { key: entry.key } }
+    },
+  ) fails Stop { key: last }
+
+  expect scanned == List.filled_by(last - 3, n => 4 + n)
+}
+
 fn live_sum(index: [Entry<Int, Int>], view: View<Int, Int>) -> Int {
   var sum = 0
   for position, entry in index {
@@ -95,4 +111,25 @@ test "a query that fails leaves the ladder usable" {
   var ladder = numbers(5, Settings { buffer_size: 2 })
   expect ladder.query(0, (index, _) => fail Stop { key: index[0].key }, max) fails Stop { key: 0 }
   expect total(edit ladder) == 10
+}
+
+// The rungs have 8, 4 and 2 entries and the buffer has 1, and each takes two calls.
+test "a query ends at the first failure, whichever call that's in" {
+  var ladder = numbers(15, Settings { buffer_size: 2 }), asked = 0, combined = 0
+  failing = each(1..=8)
+  expect ladder.query(
+    0,
+    (_, _) => {
+      asked += 1
+      if 2 * asked - 1 >= failing { fail Stop { key: 2 * asked - 1 } }
+      0
+    },
+    (_, _) => {
+      combined += 1
+      if 2 * combined >= failing { fail Stop { key: 2 * combined } }
+      0
+    },
+  ) fails Stop { key: failing }
+
+  expect asked + combined == failing
 }
