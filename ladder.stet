@@ -151,6 +151,7 @@ pub fn Ladder.query<K: Key + Copy + Owned, V: Owned, Index: Owned, Answer: Owned
   claim identical(@layout.store, old @layout.store)
   claim @settings == old @settings
 
+  if @size() == 0 { return empty }  // There may still be rungs, with nothing live in them.
   charge(edit @costs, :buffer, @layout.index_buffer())
   var answer = empty
   for rung in @layout.rungs {

@@ -133,3 +133,10 @@ test "a query ends at the first failure, whichever call that's in" {
 
   expect asked + combined == failing
 }
+
+test "a ladder with no keys asks nothing, even if it still has a rung of dead entries" {
+  var ladder = numbers(4, Settings { buffer_size: 4, max_dead_percent: 100 })
+  for key in 0..4 { ladder.remove(key) }
+  expect sizes_and_dead(ladder) == [(4, 4)]
+  expect ladder.query<Text>("empty", (_, _) => "asked", (a, b) => a + b) == "empty"
+}
