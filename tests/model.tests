@@ -3,27 +3,39 @@ import ladder { Entry, Ladder, Settings, View }
 import random
 
 // The index is a copy of the entries, so that a test can see what it was built from.
-type Copies = Ladder<Int, Int, List<Entry<Int, Int>>>
+type Copies<T> = Ladder<T, T, List<Entry<T, T>>>
 
-fn copy_entries(entries: [Entry<Int, Int>]) -> List<Entry<Int, Int>> { copy entries }
+fn copy_entries<T: Copy + Owned>(entries: [Entry<T, T>]) -> List<Entry<T, T>> { copy entries }
 
 // With few keys, steps often name the same one.
 type FewKeys = Int where 0 <= it < 12
 type Step = put(FewKeys, Int) | remove(FewKeys) | put_all(List<(FewKeys, Int)>) | compact | query
 
-type Pair { ladder: Copies, model: Map<Int, Int> = Map() }
+// Steps give keys and values as numbers, which `item` turns into the type that's being tested.
+type Pair<T: Key + Copy + Owned> { ladder: Copies<T>, item: fn(Int) -> T, model: Map<T, T> = Map() }
 
-fn Pair.put(edit self, key: Int, value: Int) {
-  expect @ladder.put(key, value) == (@model.put(key, value) is none)
+fn Pair.new(take item: fn(Int) -> T, settings: Settings) -> Pair<T> {
+  Pair { ladder: Copies<T>.new(copy_entries<T>, settings), item }
 }
 
-fn Pair.put_all(edit self, pairs: [(Int, Int)]) {
+fn as_int(number: Int) -> Int { number }
+
+// These own memory, and differ in size, so that one that's moved or freed wrongly will show.
+fn as_text(number: Int) -> Text { "{number} ".repeat(1 + number.floor_mod(20)) }
+
+fn Pair.put(edit self, key: Int, value: Int) {
+  is_new = @model.put(@item(key), @item(value)) is none
+  expect @ladder.put(@item(key), @item(value)) == is_new
+}
+
+fn Pair.put_all(edit self, numbers: [(Int, Int)]) {
+  pairs = numbers.map(((key, value)) => (@item(key), @item(value)))
   @ladder.put_all(pairs)
   for (key, value) in pairs { @model[key] = value }
 }
 
 fn Pair.remove(edit self, key: Int) {
-  expect @ladder.remove(key) == (@model.swap_remove(key) is not none)
+  expect @ladder.remove(@item(key)) == (@model.swap_remove(@item(key)) is not none)
 }
 
 // This is a step of its own, so that any number of changes can come between two queries.
@@ -34,24 +46,25 @@ fn Pair.query(edit self) {
 
 fn Pair.check(self, key_count: Size) {
   expect @ladder.size() == @model.size
-  for key in 0..key_count {
+  for number in 0..key_count {
+    key = @item(number)
     expect @ladder.get(key) == @model.get(key) and @ladder.has(key) == @model.has(key)
   }
 
-  var listed = List<Entry<Int, Int>>()
+  var listed = List<Entry<T, T>>()
   @ladder.each((key, value) => listed.push(Entry { key, value }))
   @expect_once_each(listed)
   @check_rungs()
 }
 
-fn Pair.expect_once_each(self, seen: [Entry<Int, Int>]) {
+fn Pair.expect_once_each(self, seen: [Entry<T, T>]) {
   expect seen.size == @model.size and Map.of(seen, entry => (entry.key, entry.value)) == @model
 }
 
 // Checks the spec's three rules against what a visit is really shown.
 fn Pair.check_rungs(self) {
   settings = @ladder.settings
-  var seen = List<Entry<Int, Int>>(), buffered = 0, sizes = List<Size>()
+  var seen = List<Entry<T, T>>(), buffered = 0, sizes = List<Size>()
   @ladder.visit(
     edit seen,
     (edit found, index, view) => {
@@ -74,10 +87,13 @@ fn Pair.check_rungs(self) {
   }
 }
 
-fn live_entries(index: [Entry<Int, Int>], view: View<Int, Int>) -> List<Entry<Int, Int>> {
+fn live_entries<T: Key + Copy + Owned>(
+  index: [Entry<T, T>],
+  view: View<T, T>,
+) -> List<Entry<T, T>> {
   expect not index.is_empty() and view.size() == index.size
   expect Set.of(index.map(entry => entry.key)).size == index.size
-  var live = List<Entry<Int, Int>>()
+  var live = List<Entry<T, T>>()
   for position, entry in index {
     expect view.even_if_dead(position) == entry
     expect view.is_live(position) == (view.get(position) is not none)
@@ -102,11 +118,29 @@ fn Pair.follow(edit self, steps: [Step]) {
 }
 
 test "a ladder agrees with a Map, whatever its settings" (settings: Settings, steps: List<Step>) {
-  var pair = Pair { ladder: Copies.new(copy_entries, settings) }
-  pair.follow(steps)
+  var numbers = Pair<Int>.new(as_int, settings), texts = Pair<Text>.new(as_text, settings)
+  numbers.follow(steps)
+  texts.follow(steps)
 }
 
 // Generated lists of steps are too short to make a tall ladder.
+fn Pair.grow_churn_and_shrink(edit self) {
+  var rng = random.new(1)
+  for chance_of_put in [0.95, 0.5, 0.05] {
+    for value in 0..400 {
+      key = rng.below(150)
+      if rng.chance(chance_of_put) { @put(key, value) } else { @remove(key) }
+      if rng.chance(0.01) {
+        @put_all(List.filled_by(rng.below(60), n => (rng.below(150), n)))
+      }
+
+      if rng.chance(0.005) { @ladder.compact() }
+      if rng.chance(0.5) { @query() }
+      @check(150)
+    }
+  }
+}
+
 test "a ladder agrees with a Map as it grows, churns and shrinks" {
   settings = Settings {
     buffer_size: each(1, 3, 8),
@@ -114,18 +148,12 @@ test "a ladder agrees with a Map as it grows, churns and shrinks" {
     max_dead_percent: each(0, 25, 90, 100),
   }
 
-  var pair = Pair { ladder: Copies.new(copy_entries, settings) }, rng = random.new(1)
-  for chance_of_put in [0.95, 0.5, 0.05] {
-    for value in 0..400 {
-      key = rng.below(150)
-      if rng.chance(chance_of_put) { pair.put(key, value) } else { pair.remove(key) }
-      if rng.chance(0.01) {
-        pair.put_all(List.filled_by(rng.below(60), n => (rng.below(150), n)))
-      }
+  var pair = Pair<Int>.new(as_int, settings)
+  pair.grow_churn_and_shrink()
+}
 
-      if rng.chance(0.005) { pair.ladder.compact() }
-      if rng.chance(0.5) { pair.query() }
-      pair.check(150)
-    }
-  }
+test "so does a ladder whose keys and values own memory" {
+  settings = Settings { buffer_size: each(1, 8), max_dead_percent: each(0, 25, 100) }
+  var pair = Pair<Text>.new(as_text, settings)
+  pair.grow_churn_and_shrink()
 }
