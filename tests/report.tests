@@ -61,6 +61,48 @@ test "a batch is one build, and compacting twice is one more" {
   expect report.changes == 101 and report.rungs.map(rung => (rung.size, rung.dead)) == [(89, 0)]
 }
 
+test "compacting is one build, from no rung, one or several" {
+  var ladder = Values.new(values, Settings { buffer_size: 4 })
+  count = each(3, 5, 12, 29)
+  for key in 0..count { ladder.put(key, key) }
+  before = ladder.report().costs
+  ladder.compact()
+  expect ladder.report().costs
+    == Costs { ..before, bulk: Cost { builds: 1, entries: count, largest: count } }
+}
+
+test "a batch pays for the merge or the rebuild for the dead that it sets off" {
+  var ladder = Values.new(values, Settings { buffer_size: 4 })
+  for key in 0..4 { ladder.put(key, key) }
+  before = ladder.report().costs
+  ladder.put_all([(4, 0), (5, 0), (6, 0), (7, 0)])
+  ladder.put_all([(0, 0), (1, 0), (2, 0)])
+  expect ladder.report().costs
+    == Costs { ..before, bulk: Cost { builds: 2, entries: 8 + 8, largest: 8 } }
+}
+
+test "a rebuild for the dead is charged to them, even if it takes in a larger rung" {
+  var ladder = Values.new(values, Settings { buffer_size: 4, max_dead_percent: 0 })
+  ladder.put_all(List.filled_by(8, n => (n, n)))
+  ladder.put_all(List.filled_by(7, n => (8 + n, n)))
+  ladder.put_all([(15, 0), (16, 0)])
+  before = ladder.report().costs
+  ladder.remove(8)  // With the buffer, that leaves 8 to rebuild, which is the first rung's level.
+  expect ladder.report().costs
+    == Costs { ..before, max_dead_percent: Cost { builds: 1, entries: 16, largest: 16 } }
+}
+
+test "the dead of a small rung don't cost a rebuild of a large one, whatever the limit" {
+  limit = each(0, 25, 26, 50, 79)
+  var ladder = Values.new(values, Settings { buffer_size: 4, max_dead_percent: limit })
+  ladder.put_all(List.filled_by(1000, n => (n, n)))
+  ladder.put_all(List.filled_by(10, n => (1000 + n, n)))
+  deaths = limit / 10 + 1
+  for n in 0..deaths { ladder.remove(1000 + n) }
+  left = 10 - deaths
+  expect ladder.report().costs.max_dead_percent == Cost { builds: 1, entries: left, largest: left }
+}
+
 fn rung_indexes(ladder: Values) -> List<List<Int>> {
   var indexes = List<List<Int>>()
   ladder.visit(edit indexes, (edit found, index, _) => found.push(index), (edit _, _) => {})

@@ -1,0 +1,171 @@
+// Compares a ladder's whole report with a slow model of when to rebuild, what to take in, and which
+// setting pays. The model is written from README.md and NOTES.md, and shares no code with a ladder.
+import ladder { Cost, Costs, Entry, Ladder, Report, RungReport, Settings }
+import random
+
+type ModelRung { size: Size, live: List<Int> }
+
+type Model {
+  settings: Settings,
+  rungs: List<ModelRung> = [],
+  buffer: List<Int> = [],
+  is_buffer_indexed: Bool = false,
+  changes: Int = 0,
+  costs: Costs = Costs {},
+}
+
+fn add_build(edit cost: Cost, size: Size) {
+  if size == 0 { return }
+  cost = Cost {
+    builds: cost.builds + 1,
+    entries: cost.entries + size,
+    largest: max(cost.largest, size),
+  }
+}
+
+fn Model.level(self, size: Size) -> Int {
+  var level = 0, next_start = i128(@settings.buffer_size) * @settings.growth
+  while next_start <= size {
+    level += 1
+    next_start *= @settings.growth
+  }
+
+  level
+}
+
+fn Model.keys(self) -> List<Int> { @rungs.flat_map(rung => rung.live) + @buffer }
+
+fn Model.forget(edit self, key: Int) {
+  for edit rung in @rungs { rung.live.retain(other => other != key) }
+  if @buffer.has(key) { @is_buffer_indexed = false }
+  @buffer.retain(other => other != key)
+}
+
+fn Model.add(edit self, key: Int) {
+  @forget(key)
+  @buffer.push(key)
+  @is_buffer_indexed = false
+  @changes += 1
+}
+
+fn Model.has_overdue_rung(self) -> Bool {
+  @rungs.any(rung => (rung.size - rung.live.size) * 100 > rung.size * @settings.max_dead_percent)
+}
+
+// Returns the size of the rung that it made, and whether any old rung went into that.
+fn Model.settle(edit self) -> (Size, Bool) {
+  if not @has_overdue_rung() and @buffer.size < @settings.buffer_size { return (0, false) }
+  rungs_before = @rungs.size
+  var keys = replace(edit @buffer, [])
+  while @rungs.last() is some(last)
+      and (@has_overdue_rung() or @level(keys.size) >= @level(last.size)) {
+    keys.extend(last.live)
+    _ = @rungs.pop()
+  }
+
+  is_merge = @rungs.size < rungs_before
+  if keys.size > 0 { @rungs.push(ModelRung { size: keys.size, live: keys }) }
+  (keys.size, is_merge)
+}
+
+fn Model.settle_and_charge(edit self) {
+  is_for_dead = @has_overdue_rung()
+  (size, is_merge) = @settle()
+  if is_for_dead {
+    add_build(edit @costs.max_dead_percent, size)
+  } else if is_merge {
+    add_build(edit @costs.growth, size)
+  } else {
+    add_build(edit @costs.buffer_size, size)
+  }
+}
+
+fn Model.report(self) -> Report {
+  Report {
+    settings: @settings,
+    keys: @keys().size,
+    buffered: @buffer.size,
+    rungs: @rungs.map(rung => RungReport { size: rung.size, dead: rung.size - rung.live.size }),
+    changes: @changes,
+    costs: @costs,
+  }
+}
+
+type SomeKey = Int where 0 <= it < 150
+type Step = put(SomeKey) | remove(SomeKey) | put_all(List<SomeKey>) | compact | query
+
+fn Model.follow(edit self, step: Step) {
+  match step {
+    :put(key) => {
+      @add(key)
+      @settle_and_charge()
+    }
+    :remove(key) => if @keys().has(key) {
+      @forget(key)
+      @changes += 1
+      @settle_and_charge()
+    }
+    :put_all(keys) => {
+      for key in keys { @add(key) }
+      (size, _) = @settle()
+      add_build(edit @costs.bulk, size)
+    }
+    :compact => {
+      keys = @keys()
+      if @rungs is [only] and only.size == keys.size and @buffer.is_empty() { return }
+      @rungs = if keys.is_empty() { [] } else { [ModelRung { size: keys.size, live: keys }] }
+      @buffer = []
+      add_build(edit @costs.bulk, keys.size)
+    }
+    :query => if not @is_buffer_indexed {
+      @is_buffer_indexed = true
+      add_build(edit @costs.buffer_size, @buffer.size)
+    }
+  }
+}
+
+fn count_entries(entries: [Entry<Int, Int>]) -> Size { entries.size }
+
+fn expect_same_reports(settings: Settings, steps: [Step]) {
+  var ladder = Ladder<Int, Int, Size>.new(count_entries, settings), model = Model { settings }
+  for step in steps {
+    match step {
+      :put(key) => ladder.put(key, 0)
+      :remove(key) => ladder.remove(key)
+      :put_all(keys) => ladder.put_all(keys.map(key => (Int(key), 0)))
+      :compact => ladder.compact()
+      :query => _ = ladder.query(0, (size, _) => size, max)
+    }
+
+    model.follow(step)
+    expect ladder.report() == model.report()
+  }
+}
+
+test "the report is the model's, whatever the settings" (settings: Settings, steps: List<Step>) {
+  expect_same_reports(settings, steps)
+}
+
+fn random_step(edit rng: random.Rng, chance_of_put: F64) -> Step {
+  match rng.below(200) {
+    0 => :compact
+    1..=5 => :put_all(List.filled_by(rng.below(30), _ => rng.below(150)))
+    6..=50 => :query
+    else => if rng.chance(chance_of_put) { :put(rng.below(150)) } else { :remove(rng.below(150)) }
+  }
+}
+
+test "the report is the model's as a ladder grows, churns and shrinks" {
+  settings = Settings {
+    buffer_size: each(1, 3, 8),
+    growth: each(2, 3, 10),
+    max_dead_percent: each(0, 25, 50, 90, 100),
+  }
+
+  var rng = random.new(5), steps = List<Step>()
+  for chance_of_put in [0.95, 0.5, 0.05] {
+    for _ in 0..500 { steps.push(random_step(edit rng, chance_of_put)) }
+  }
+
+  expect_same_reports(settings, steps)
+}
