@@ -7,7 +7,7 @@
 pub module
 
 import ./src/layout { Layout, Rung, have_same_bounds }
-import ./src/report { Cause, charge }
+import ./src/report { Cause, charge, is_charged }
 import ./src/schedule
 import ./src/store
 import ./src/view
@@ -45,6 +45,7 @@ pub fn Ladder.new(
   settings: Settings = Settings {},
 ) -> Ladder<K, V, Index> {
   claim result.settings == settings and result.size() == 0
+  claim result.changes == 0 and result.costs == Costs {}
   claim every key: K { result.get(key) is none }
 
   Ladder { settings, layout: Layout.new(build) }
@@ -72,6 +73,8 @@ pub fn Ladder.put(edit self, take key: K, take value: V) -> ignorable Bool {
 
   claim @size() == (old self).size() + Int(result)
   claim @settings == old @settings
+  claim @changes == old @changes + 1
+  claim charges_only(old self, self, payer(old self, old key, self))
 
   is_new = @layout.put(key, value)
   @changes += 1
@@ -87,6 +90,8 @@ pub fn Ladder.put_all(edit self, take pairs: List<(K, V)>) {
   }
 
   claim @settings == old @settings
+  claim @changes == old @changes + (old pairs).size
+  claim charges_only(old self, self, :bulk)
 
   @changes += pairs.size
   for done, (key, value) in take pairs {
@@ -115,6 +120,8 @@ pub fn Ladder.remove(edit self, key: K) -> ignorable Bool {
 
   claim @size() == (old self).size() - Int(result)
   claim @settings == old @settings
+  claim @changes == old @changes + Int(result)
+  claim charges_only(old self, self, payer(old self, key, self))
 
   if not @layout.remove(key) { return false }
   @changes += 1
@@ -130,7 +137,8 @@ pub fn Ladder.compact(edit self) {
   claim @size() == (old self).size()
   claim @layout.rungs.size <= 1 and @layout.buffer().is_empty()
   claim every rung in @layout.rungs { rung.dead == 0 }
-  claim @settings == old @settings
+  claim @settings == old @settings and @changes == old @changes
+  claim charges_only(old self, self, :bulk)
 
   is_compact = @layout.rungs is [only] and only.dead == 0 and @layout.buffer().is_empty()
   if not is_compact { charge(edit @costs, :bulk, @layout.rebuild_from(0)) }
@@ -149,7 +157,8 @@ pub fn Ladder.query<K: Key + Copy + Owned, V: Owned, Index: Owned, Answer: Owned
   combine: fn(take Answer, take Answer) -> Answer fails E,
 ) -> Answer fails E {
   claim identical(@layout.store, old @layout.store)
-  claim @settings == old @settings
+  claim @settings == old @settings and @changes == old @changes
+  claim charges_only(old self, self, :buffer)
 
   if @size() == 0 { return empty }  // There may still be rungs, with nothing live in them.
   charge(edit @costs, :buffer, @layout.index_buffer())
@@ -187,6 +196,8 @@ pub fn Ladder.each<K: Key + Copy + Owned, V: Owned, Index: Owned, E>(self, actio
 
 // Returns the ladder's shape, and what each setting has cost in rebuilding so far.
 pub fn Ladder.report(self) -> Report {
+  claim result.changes == @changes and result.costs == @costs
+
   // The number of rungs is logarithmic: the largest is at least buffer_size * growth^(rungs - 1).
   claim result.rungs.size == @layout.rungs.size
   claim result.rungs.size <= 1
@@ -215,6 +226,13 @@ fn settle<K: Key + Copy + Owned, V: Owned, Index: Owned>(
   claim layout.buffer().size < settings.buffer_size
   claim if levels_descend(old layout.rungs, settings) { levels_descend(layout.rungs, settings) }
   claim every rung in layout.rungs { not settings.has_too_many_dead(rung.dead, rung.size()) }
+
+  claim (result.0 is :too_many_dead)
+    == any rung in old layout.rungs { rung.dead * 100 > rung.size() * settings.max_dead_percent }
+  claim result.0 is not :bulk
+  claim if result.1 > 0 and result.0 is not :too_many_dead {
+    (result.0 is :buffer) == (layout.rungs.size > (old layout.rungs).size)
+  }
 
   overdue = layout.rungs.find_where(rung => settings.has_too_many_dead(rung.dead, rung.size()))
   if overdue is none and layout.buffer().size < settings.buffer_size { return (:buffer, 0) }
@@ -249,6 +267,37 @@ spec fn levels_descend<K: Owned, V: Owned, Index: Owned>(
 ) -> Bool {
   every i in 1..rungs.size {
     settings.level(rungs[i - 1].size()) > settings.level(rungs[i].size())
+  }
+}
+
+// Whether a call has either charged nothing, or charged one build to this cause and no other.
+spec fn charges_only<K: Key + Copy + Owned, V: Owned, Index: Owned>(
+  before: Ladder<K, V, Index>,
+  after: Ladder<K, V, Index>,
+  cause: Cause,
+) -> Bool {
+  size = after.costs.entries_in_all() - before.costs.entries_in_all()
+  after.costs == before.costs or is_charged(before.costs, after.costs, cause, size)
+}
+
+// The setting that pays if putting or removing this key sets off a build.
+spec fn payer<K: Key + Copy + Owned, V: Owned, Index: Owned>(
+  before: Ladder<K, V, Index>,
+  key: K,
+  after: Ladder<K, V, Index>,
+) -> Cause {
+  if death_passes_limit(before, key) { return :too_many_dead }
+  if after.layout.rungs.size > before.layout.rungs.size { :buffer } else { :merge }
+}
+
+spec fn death_passes_limit<K: Key + Copy + Owned, V: Owned, Index: Owned>(
+  ladder: Ladder<K, V, Index>,
+  key: K,
+) -> Bool {
+  at = ladder.layout.store.positions.get(key) else return false
+  any rung in ladder.layout.rungs {
+    rung.start <= at < rung.end
+      and (rung.dead + 1) * 100 > rung.size() * ladder.settings.max_dead_percent
   }
 }
 

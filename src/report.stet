@@ -27,6 +27,14 @@ pub data Costs {
 pub type Cause = buffer | merge | too_many_dead | bulk
 
 pub fn Costs.total(self) -> Cost {
+  claim result.builds
+    == @buffer_size.builds + @growth.builds + @max_dead_percent.builds + @bulk.builds
+  claim result.entries == @entries_in_all()
+  claim result.largest == max(
+    max(@buffer_size.largest, @growth.largest),
+    max(@max_dead_percent.largest, max(@bulk.largest, 0)),
+  )
+
   parts = [@buffer_size, @growth, @max_dead_percent, @bulk]
   var total = Cost {}
   for part in parts {
@@ -38,8 +46,14 @@ pub fn Costs.total(self) -> Cost {
   total
 }
 
+pub spec fn Costs.entries_in_all(self) -> Int {
+  @buffer_size.entries + @growth.entries + @max_dead_percent.entries + @bulk.entries
+}
+
 // Counts a build. An index is never built from nothing, so a size of 0 means that there was none.
 pub fn charge(edit costs: Costs, cause: Cause, size: Size) {
+  claim if size == 0 { costs == old costs } else { is_charged(old costs, costs, cause, size) }
+
   if size == 0 { return }
   edit cost = match cause {
     :buffer => costs.buffer_size
@@ -51,6 +65,21 @@ pub fn charge(edit costs: Costs, cause: Cause, size: Size) {
   cost.builds += 1
   cost.entries += size
   cost.largest = max(cost.largest, size)
+}
+
+// Whether one build of this size has been added to the cause's cost, and the rest are as they were.
+pub spec fn is_charged(before: Costs, after: Costs, cause: Cause, size: Int) -> Bool {
+  has_grown(before.buffer_size, after.buffer_size, cause is :buffer, size)
+    and has_grown(before.growth, after.growth, cause is :merge, size)
+    and has_grown(before.max_dead_percent, after.max_dead_percent, cause is :too_many_dead, size)
+    and has_grown(before.bulk, after.bulk, cause is :bulk, size)
+}
+
+spec fn has_grown(before: Cost, after: Cost, pays: Bool, size: Int) -> Bool {
+  if not pays { return after == before }
+  after.builds == before.builds + 1
+    and after.entries == before.entries + size
+    and after.largest == max(before.largest, size)
 }
 
 // A rung's size includes its dead entries.
