@@ -227,8 +227,21 @@ fn settle<K: Key + Copy + Owned, V: Owned, Index: Owned>(
   claim if levels_descend(old layout.rungs, settings) { levels_descend(layout.rungs, settings) }
   claim every rung in layout.rungs { not settings.has_too_many_dead(rung.dead, rung.size()) }
 
-  claim (result.0 is :too_many_dead)
-    == any rung in old layout.rungs { rung.dead * 100 > rung.size() * settings.max_dead_percent }
+  // It does no more than it has to. A rung is left alone, unless it or a larger one has too many
+  // dead entries, or the live entries after it have reached its level.
+  claim every number, rung in old layout.rungs {
+    if not any_too_dead((old layout.rungs)[..=number], settings)
+        and settings.level((old layout).live_from(number + 1)) < settings.level(rung.size()) {
+      number < layout.rungs.size and identical(layout.rungs[number], rung)
+    }
+  }
+
+  claim if not any_too_dead(old layout.rungs, settings)
+      and (old layout).buffer().size < settings.buffer_size {
+    identical(layout, old layout)
+  }
+
+  claim (result.0 is :too_many_dead) == any_too_dead(old layout.rungs, settings)
   claim result.0 is not :bulk
   claim if result.1 > 0 and result.0 is not :too_many_dead {
     (result.0 is :buffer) == (layout.rungs.size > (old layout.rungs).size)
@@ -268,6 +281,13 @@ spec fn levels_descend<K: Owned, V: Owned, Index: Owned>(
   every i in 1..rungs.size {
     settings.level(rungs[i - 1].size()) > settings.level(rungs[i].size())
   }
+}
+
+spec fn any_too_dead<K: Owned, V: Owned, Index: Owned>(
+  rungs: [Rung<K, V, Index>],
+  settings: Settings,
+) -> Bool {
+  any rung in rungs { rung.dead * 100 > rung.size() * settings.max_dead_percent }
 }
 
 // Whether a call has either charged nothing, or charged one build to this cause and no other.
