@@ -32,7 +32,7 @@ pub type Ladder<K: Key + Copy + Owned, V: Owned, Index: Owned> {
   pub readonly settings: Settings,
   internal readonly layout: Layout<K, V, Index>,
   changes: Int = 0,
-  costs: Costs = Costs {},
+  internal readonly costs: Costs = Costs {},
 }
   claim @layout.buffer().size < @settings.buffer_size
   claim levels_descend(@layout.rungs, @settings)

@@ -1,12 +1,12 @@
-// Laws about what a user's own searches see. This file is only here for its proofs, and the
+// Laws about what a user's own functions see. This file is only here for its proofs, and the
 // package's users can't import it.
-import ./ladder { Ladder }
+import ./ladder { Entry, Ladder, Settings }
 
-// These searches read every position of each view, so the index doesn't matter.
-type Counts = Ladder<Int, Int, Int>
+// The index's type is a list of entries, so that it can show what it was built from.
+type Copies = Ladder<Int, Int, List<Entry<Int, Int>>>
 
 // A query finds a key once, with its newest value, or not at all if it isn't in the ladder.
-pub fn query_for(edit ladder: Counts, key: Int) -> List<Int> {
+pub fn query_for(edit ladder: Copies, key: Int) -> List<Int> {
   claim result == if (old ladder).get(key) is some(value) { [value] } else { [] }
 
   spec before = ladder
@@ -30,7 +30,7 @@ pub fn query_for(edit ladder: Counts, key: Int) -> List<Int> {
 }
 
 // So does a visit.
-pub fn visit_for(ladder: Counts, key: Int) -> List<Int> {
+pub fn visit_for(ladder: Copies, key: Int) -> List<Int> {
   claim result == if ladder.get(key) is some(value) { [value] } else { [] }
 
   spec var searched = 0
@@ -65,11 +65,66 @@ pub fn visit_for(ladder: Counts, key: Int) -> List<Int> {
 }
 
 // What a search for the key should have found among the first `end` entries of the store.
-spec fn values_before(ladder: Counts, key: Int, end: Int) -> [Int] {
+spec fn values_before(ladder: Copies, key: Int, end: Int) -> [Int] {
   at = ladder.layout.store.positions.get(key) else return []
   if at < end and ladder.get(key) is some(value) { [value] } else { [] }
 }
 
-spec fn end_of_rungs(ladder: Counts, count: Int) -> Int {
+spec fn end_of_rungs(ladder: Copies, count: Int) -> Int {
   if 0 < count <= ladder.layout.rungs.size { ladder.layout.rungs[count - 1].end } else { 0 }
+}
+
+// This stands for the user's `build`. A claim can't name the calls of a stored function, but it can
+// name this one's, however the package comes to make them.
+fn build(entries: [Entry<Int, Int>]) -> List<Entry<Int, Int>> { copy entries }
+
+const stored_build: fn([Entry<Int, Int>]) -> List<Entry<Int, Int>> = build
+
+// A ladder that was made with that `build`.
+pub type Watched { ladder: Copies }
+  claim @ladder.layout.build == stored_build
+
+pub fn Watched.new(settings: Settings) -> Watched {
+  claim build never called
+
+  Watched { ladder: Copies.new(build, settings) }
+}
+
+// Each call that can edit a ladder.
+pub type Edit = put(Int, Int) | put_all(List<(Int, Int)>) | remove(Int) | compact | query
+
+pub fn Watched.apply(edit self, call: Edit) {
+  // A call does at most one build, of a list that isn't empty and has no key twice.
+  claim build.calls.size <= 1
+  claim before build(entries) { not entries.is_empty() }
+  claim before build(entries) {
+    every j in 0..entries.size {
+      every i in 0..j { entries[i].key != entries[j].key }
+    }
+  }
+
+  // The report counts that build once, and nothing else.
+  claim build called or @ladder.costs == old @ladder.costs
+  claim every build(entries) returned _ {
+    @ladder.costs.builds_in_all() == (old @ladder.costs).builds_in_all() + 1
+      and @ladder.costs.entries_in_all() == (old @ladder.costs).entries_in_all() + entries.size
+  }
+
+  match call {
+    :put(key, value) => @ladder.put(key, value)
+    :put_all(pairs) => @ladder.put_all(pairs)
+    :remove(key) => @ladder.remove(key)
+    :compact => @ladder.compact()
+    :query => _ = @ladder.query(0, (_, _) => 0, max)
+  }
+}
+
+// The calls that only read a ladder have no way to count a build, so they mustn't do one.
+pub fn Watched.read_all(self, key: Int) {
+  claim build never called
+
+  var state = 0
+  @ladder.visit(edit state, (edit _, _, _) => {}, (edit _, _) => {})
+  @ladder.each((_, _) => {})
+  _ = (@ladder.get(key), @ladder.has(key), @ladder.size(), @ladder.report())
 }

@@ -27,8 +27,7 @@ pub data Costs {
 pub type Cause = buffer | merge | too_many_dead | bulk
 
 pub fn Costs.total(self) -> Cost {
-  claim result.builds
-    == @buffer_size.builds + @growth.builds + @max_dead_percent.builds + @bulk.builds
+  claim result.builds == @builds_in_all()
   claim result.entries == @entries_in_all()
   claim result.largest == max(
     max(@buffer_size.largest, @growth.largest),
@@ -44,6 +43,10 @@ pub fn Costs.total(self) -> Cost {
   }
 
   total
+}
+
+pub spec fn Costs.builds_in_all(self) -> Int {
+  @buffer_size.builds + @growth.builds + @max_dead_percent.builds + @bulk.builds
 }
 
 pub spec fn Costs.entries_in_all(self) -> Int {
