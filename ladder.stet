@@ -6,7 +6,7 @@
 
 pub module
 
-import ./src/layout { Layout, Rung, have_same_bounds }
+import ./src/layout { Layout, Rung, differ_only_in_dead }
 import ./src/report { Cause, charge, is_charged }
 import ./src/schedule
 import ./src/store
@@ -95,7 +95,7 @@ pub fn Ladder.put_all(edit self, take pairs: List<(K, V)>) {
 
   @changes += pairs.size
   for done, (key, value) in take pairs {
-    invariant have_same_bounds(@layout.rungs, old @layout.rungs)
+    invariant differ_only_in_dead(@layout.rungs, old @layout.rungs)
     invariant every other: K {
       identical(
         @layout.store.get(other),
@@ -239,6 +239,11 @@ fn settle<K: Key + Copy + Owned, V: Owned, Index: Owned>(
   claim if not any_too_dead(old layout.rungs, settings)
       and (old layout).buffer().size < settings.buffer_size {
     identical(layout, old layout)
+  }
+
+  // Any rung that it makes is the last, and the others are as they were.
+  claim every number in 0..layout.rungs.size - Int(result.1 > 0) {
+    number < (old layout.rungs).size and identical(layout.rungs[number], (old layout.rungs)[number])
   }
 
   claim (result.0 is :too_many_dead) == any_too_dead(old layout.rungs, settings)

@@ -1,6 +1,7 @@
 // Laws about what a user's own functions see. This file is only here for its proofs, and the
 // package's users can't import it.
-import ./ladder { Entry, Ladder, Settings }
+import ./ladder { Entry, Ladder, Settings, View }
+import ./src/layout { Rung }
 
 // The index's type is a list of entries, so that it can show what it was built from.
 type Copies = Ladder<Int, Int, List<Entry<Int, Int>>>
@@ -82,7 +83,7 @@ const stored_build: fn([Entry<Int, Int>]) -> List<Entry<Int, Int>> = build
 
 // A ladder that was made with that `build`.
 pub type Watched { ladder: Copies }
-  claim @ladder.layout.build == stored_build
+  claim identical(@ladder.layout.build, stored_build)
 
 pub fn Watched.new(settings: Settings) -> Watched {
   claim build never called
@@ -127,4 +128,73 @@ pub fn Watched.read_all(self, key: Int) {
   @ladder.visit(edit state, (edit _, _, _) => {}, (edit _, _) => {})
   @ladder.each((_, _) => {})
   _ = (@ladder.get(key), @ladder.has(key), @ladder.size(), @ladder.report())
+}
+
+// Such a ladder, in which each index is what `build` returned for the entries that it's kept
+// beside. It starts out so, and each call that can edit it keeps it so.
+pub type Paired { ladder: Copies }
+  claim identical(@ladder.layout.build, stored_build)
+  claim every rung in @ladder.layout.rungs { identical(rung.built.index, rung.built.source) }
+  claim if @ladder.layout.buffer_index is some(built) { identical(built.index, built.source) }
+
+pub fn Paired.new(settings: Settings) -> Paired { Paired { ladder: Copies.new(build, settings) } }
+
+pub fn Paired.put(edit self, key: Int, value: Int) {
+  @ladder.put(key, value)
+  spec has_built = @ladder.costs != old @ladder.costs
+  prove keeps_old_indexes(old @ladder.layout.rungs, @ladder.layout.rungs, has_built)
+  prove if has_built { last_index_is_right(@ladder.layout.rungs) }
+}
+
+pub fn Paired.put_all(edit self, take pairs: List<(Int, Int)>) {
+  @ladder.put_all(pairs)
+  spec has_built = @ladder.costs != old @ladder.costs
+  prove keeps_old_indexes(old @ladder.layout.rungs, @ladder.layout.rungs, has_built)
+  prove if has_built { last_index_is_right(@ladder.layout.rungs) }
+}
+
+pub fn Paired.remove(edit self, key: Int) {
+  @ladder.remove(key)
+  spec has_built = @ladder.costs != old @ladder.costs
+  prove keeps_old_indexes(old @ladder.layout.rungs, @ladder.layout.rungs, has_built)
+  prove if has_built { last_index_is_right(@ladder.layout.rungs) }
+}
+
+pub fn Paired.compact(edit self) { @ladder.compact() }
+
+type Rungs = [Rung<Int, Int, List<Entry<Int, Int>>>]
+
+spec fn keeps_old_indexes(before: Rungs, after: Rungs, has_built: Bool) -> Bool {
+  every number in 0..after.size - Int(has_built) {
+    number < before.size and identical(after[number].built, before[number].built)
+  }
+}
+
+spec fn last_index_is_right(rungs: Rungs) -> Bool {
+  if rungs.last() is some(rung) { identical(rung.built.index, rung.built.source) } else { true }
+}
+
+// An index is only ever handed over with a view of the very entries that it was built from.
+pub fn Paired.query(edit self) -> Bool {
+  claim result
+
+  @ladder.query(true, matches, (a, b) => a and b)
+}
+
+pub fn Paired.visit(self) -> Bool {
+  claim result
+
+  var all_match = true
+  @ladder.visit(
+    edit all_match,
+    (edit so_far, index, view) => so_far = so_far and matches(index, view),
+    (edit _, _) => {},
+  )
+
+  all_match
+}
+
+fn matches(index: [Entry<Int, Int>], view: View<Int, Int>) -> Bool {
+  view.size() == index.size
+    and every position, entry in index { view.even_if_dead(position) == entry }
 }

@@ -66,7 +66,7 @@ pub fn Layout.put(edit self, take key: K, take value: V) -> Bool {
     other == old key or identical(@store.get(other), (old @store).get(other))
   }
 
-  claim have_same_bounds(@rungs, old @rungs)
+  claim differ_only_in_dead(@rungs, old @rungs)
 
   @buffer_index = none
   replaced = @store.put(key, value) else return true
@@ -82,7 +82,7 @@ pub fn Layout.remove(edit self, key: K) -> Bool {
     other == key or identical(@store.get(other), (old @store).get(other))
   }
 
-  claim have_same_bounds(@rungs, old @rungs)
+  claim differ_only_in_dead(@rungs, old @rungs)
 
   removed = @store.hide(key) else return false
   if removed >= start_of(@rungs, @rungs.size) { @buffer_index = none }
@@ -161,9 +161,11 @@ fn start_of<K: Owned, V: Owned, Index: Owned>(rungs: [Rung<K, V, Index>], number
   if number == 0 { 0 } else { rungs[number - 1].end }
 }
 
-pub spec fn have_same_bounds<K: Owned, V: Owned, Index: Owned>(
+pub spec fn differ_only_in_dead<K: Owned, V: Owned, Index: Owned>(
   a: [Rung<K, V, Index>],
   b: [Rung<K, V, Index>],
 ) -> Bool {
-  a.size == b.size and every i in 0..a.size { a[i].start == b[i].start and a[i].end == b[i].end }
+  a.size == b.size and every i in 0..a.size {
+    a[i].start == b[i].start and a[i].end == b[i].end and identical(a[i].built, b[i].built)
+  }
 }
