@@ -16,10 +16,10 @@
 ## Other rules that a user would notice
 - A change does at most one build, before it returns. Nothing is rebuilt in the background.
 - A rung at exactly the dead limit is left alone. With a limit of 100, only merges and `compact` drop dead entries.
-- Rebuilding a rung for its dead also merges in the smaller rungs and the buffer, and a larger rung too if the result reaches its level. All of that is charged to `max_dead_percent`.
+- Rebuilding a rung for its dead also merges in the smaller rungs and the buffer, and a larger rung too if the result reaches its level, but no other. All of that is charged to `max_dead_percent`.
 - `build` is never given an empty list or a key twice, and the list is in no particular order.
 - `build` can't fail or use a port. An index that may not be buildable has to say so in its own type, as an optional does.
 - Putting a key's current value again still counts as replacing it. Removing a key that isn't there isn't a change.
 - `put` and `remove` don't return the old value, and `get` can't edit one, since an index may still read it. A dead value is freed when its rung is rebuilt.
-- Answers are combined in order, from the largest rung to the buffer. An empty ladder returns `empty` without asking anything.
+- Answers are combined in order, from the largest rung to the buffer. A ladder with no keys returns `empty` without asking anything, even if it still has dead entries.
 - A ladder's settings are fixed when it's made.
