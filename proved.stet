@@ -65,6 +65,25 @@ pub fn visit_for(ladder: Copies, key: Int) -> List<Int> {
   found
 }
 
+// A query's result is `empty` and then each answer that it was given, once each and in that order.
+// The answers are all different and are joined as lists, so a lost or misplaced one would show.
+pub fn query_keeps_every_answer(edit ladder: Copies) -> Bool {
+  claim result
+
+  var given: List<Int> = [0]
+  combined = ladder.query<List<Int>>(
+    [0],
+    (_, _) => {
+      number = given.size
+      given.push(number)
+      [number]
+    },
+    (a, b) => a + b,
+  )
+
+  combined == given
+}
+
 // What a search for the key should have found among the first `end` entries of the store.
 spec fn values_before(ladder: Copies, key: Int, end: Int) -> [Int] {
   at = ladder.layout.store.positions.get(key) else return []
