@@ -9,7 +9,7 @@ pub module
 import ./src/layout { Layout, Rung, differ_only_in_dead }
 import ./src/report { Cause, charge, is_charged }
 import ./src/schedule
-import ./src/store
+import ./src/store { live_count }
 import ./src/view
 
 // A key and its value. An index is built from a list of these.
@@ -198,8 +198,15 @@ pub fn Ladder.each<K: Key + Copy + Owned, V: Owned, Index: Owned, E>(self, actio
 pub fn Ladder.report(self) -> Report {
   claim result.changes == @changes and result.costs == @costs
 
-  // The number of rungs is logarithmic: the largest is at least buffer_size * growth^(rungs - 1).
+  // Each rung's line says how many entries it stores, and how many of those are dead.
   claim result.rungs.size == @layout.rungs.size
+  claim every number, rung in @layout.rungs {
+    result.rungs[number].size == rung.end - rung.start
+      and result.rungs[number].size - result.rungs[number].dead
+        == live_count(@layout.store.live[rung.start..rung.end])
+  }
+
+  // The number of rungs is logarithmic: the largest is at least buffer_size * growth^(rungs - 1).
   claim result.rungs.size <= 1
       or @settings.buffer_size * @settings.growth.power(result.rungs.size - 1)
         <= result.rungs[0].size by {
