@@ -25,6 +25,7 @@ pub fn View.is_live(self, position: Int) -> Bool {
 // Returns the entry, or none if it has been removed or replaced.
 pub fn View.get(self, position: Int) -> read Entry<K, V>? {
   require 0 <= position < @size()
+  claim identical(result, if @is_live(position) { some(@even_if_dead(position)) } else { none })
 
   if @live[position] { @entries[position] } else { none }
 }
