@@ -33,7 +33,7 @@ fn main() {
 }
 ```
 
-**Your query has to check the view before it lets an entry count.** In a search for the best or the first few, check inside the search, or a dead entry can crowd out a live one. If your index can't pass over entries, as one that stores totals can't, set `max_dead_percent` to 0.
+**Your query has to check the view before it lets an entry count.** In a search for the best or the first few, check inside the search, or a dead entry can crowd out a live one. If your index can't pass over entries, as one that stores totals can't, set `max_dead_percent` to 0. Each removal or replacement can then rebuild everything, so that only suits data that seldom has them.
 
 demo/ does the same for a k-d tree, and compares three choices of settings. Start from demo/fleet.stet, and run it with `stet run demo/main.stet`.
 
@@ -75,7 +75,9 @@ put_all and compact       0        0        0        0.00
 total                   533   99,155    4,767        5.07
 ```
 
-Changes are cheap on average, but now and then one of them rebuilds everything, as `largest` shows. With `max_dead_percent` at 0, every removal or replacement rebuilds the rung that it hits.
+Changes are cheap on average, but now and then one of them rebuilds everything, as `largest` shows.
+
+**With `max_dead_percent` at 0, removing and replacing aren't cheap on average.** Each one rebuilds the rung that it hits, and takes in the smaller rungs and the buffer. So once you replace a key in the largest rung, its new entry is in that rung too, and each time that you replace it again rebuilds everything. Replacing many keys by one `put_all` costs just one build.
 
 bench/main.stet times a million entries (`stet build bench/main.stet -o tmp/bench && tmp/bench`). On one machine, a put took about 0.2 µs of the ladder's own time, and 1.1 µs with the demo's k-d tree. Finding the nearest point took about 5 µs by `query` and 3 µs by `visit`, where a scan took 1,200 µs.
 
