@@ -84,20 +84,21 @@ bench/main.stet times a million entries (`stet build bench/main.stet -o tmp/benc
 ## What's proved
 - `get` returns the value that was put last, or none after a removal. No `put`, `put_all`, `remove` or `compact` changes any other key, whatever it rebuilds.
 - Between them, the views and buffered entries that `query` or `visit` shows you have each key live exactly once, with its newest value, and no other key live.
+- `query` starts from `empty`, and combines each of your answers into its result once, in the order that it asked for them.
 - The number of rungs is logarithmic. If there are r of them, and r > 1, the first alone stores at least buffer_size × growth^(r − 1) entries.
 - Between calls, no rung has more than `max_dead_percent` of its entries dead, and the buffer has fewer than `buffer_size` entries.
 - Each index that `query` or `visit` hands you is what `build` returned for the very entries in the view that comes with it, at the same positions.
 - A call runs `build` at most once, and never on an empty list or one that has a key twice. `new`, and the calls that only read a ladder, never run it.
-- The report counts each run of `build` once, with the number of entries that it was given, and counts nothing else. Its totals add up, and it counts each change.
+- The report counts each run of `build` once, with the number of entries that it was given, and counts nothing else. Its totals add up, it counts each change, and it has each rung's true size and number of dead.
 - The right setting pays. `put_all` and `compact` charge their own row, and `query` charges `buffer_size`. A `put` or a `remove` charges `max_dead_percent` if it takes a rung past that limit, or else `buffer_size` if it adds a rung, or else `growth`.
 - The step that rebuilds after a change does nothing until the buffer is full or a rung has too many dead. It leaves a rung alone, unless that rung or a larger one has too many dead, or the live entries after it have reached its level. That a change rebuilds only by this step is tested.
 
-The proofs are about calls that return, and hold for any settings. They're checked for keys and values of Int, and an index that's a list of entries. Those that watch `build`, or compare an index with its view, use a `build` that copies its list. Other types and functions run the same code.
+The proofs are about calls that return, and hold for any settings. They're checked for keys and values of Int, and an index that's a list of entries. Those that watch `build`, or compare an index with its view, use a `build` that copies its list, and the one about combining joins lists. Other types and functions run the same code.
 
 These are only tested:
-- How answers are combined, `each`, and that a failure of your own function ends the call and reaches you.
-- That a query keeps the buffer's index until the buffer changes, and that rebuilding is cheap on average.
-- The report's rung sizes, dead counts and printed form.
+- `each`, that rungs are asked largest first, and that a failure of your own function ends the call and reaches you.
+- That a query keeps the buffer's index until the buffer changes, and that rebuilding is cheap on average, which is tried with a `growth` of 2 and dead limits of 20 and 25.
+- The rest of the report: its settings, its counts of keys and buffered entries, and its printed form.
 - That `compact` frees spare memory, and that a rebuild frees dead values. test/memory.stet measures those in a built program.
 - Keys and values that own memory, as Text does.
 - The demo, and the example above, which test/readme.sh runs from a new project.
