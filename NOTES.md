@@ -2,8 +2,6 @@
 
 ## Open questions about the spec
 - **Should rebuilding a rung for its dead take in the smaller rungs and the buffer?** Here it does, so that a call needs at most one build. With a dead limit of 0, that can make every change rebuild everything: moving one of the demo's scooters 1,000 times in a fleet of 100,000 builds 100 million entries, where a limit of 1 or 25 builds none. The alternative is to rebuild that rung alone, which keeps recent keys in small rungs, but a call could then need several builds. Removing an old key at that limit is costly either way.
-- **What is "each setting" in the report?** Here it means each of the three settings of one ladder, so every build is charged to the setting that called for it. To compare two choices of settings, run the same changes through two ladders.
-- **How is the buffer searched?** The spec's three functions only know how to search an index. So `query` builds a small index of the buffer, and keeps it until the buffer changes. That's why `query` edits the ladder. `visit` only reads it, and takes a function that scans the buffer.
 
 ## Rules that must always hold
 1. A query sees each of my keys exactly once, with the value that I put last.
@@ -23,4 +21,6 @@
 - Putting a key's current value again still counts as replacing it. Removing a key that isn't there isn't a change.
 - `put` and `remove` don't return the old value, and `get` can't edit one, since an index may still read it. A dead value is freed when its rung is rebuilt.
 - Answers are combined in order, from the largest rung to the buffer. A ladder with no keys returns `empty` without asking anything, even if it still has dead entries.
+- The report is about the three settings of one ladder, and charges every build to the one that called for it. To compare two choices of settings, run the same changes through two ladders.
+- `query` builds a small index of the buffer, and keeps it until the buffer changes. That's why `query` edits the ladder. `visit` only reads it, and takes a function that scans the buffer.
 - A ladder's settings are fixed when it's made.
