@@ -1,0 +1,114 @@
+// With a dead limit of 0, a change rebuilds the rung that it hits and little else.
+import ladder { Cost, Costs, Entry, Ladder, Settings }
+
+type Counts = Ladder<Int, Int, Size>
+
+fn count_entries(entries: [Entry<Int, Int>]) -> Size { entries.size }
+
+// Levels begin at 8, 16 and 32 entries. Each range is loaded by one put_all, with values of 0.
+fn loaded(ranges: [(Int, Int)], max_dead_percent: Int = 0) -> Counts {
+  var ladder = Counts.new(count_entries, Settings { buffer_size: 4, growth: 2, max_dead_percent })
+  for (first, last) in ranges {
+    ladder.put_all(List.filled_by(last - first + 1, n => (first + n, 0)))
+  }
+
+  ladder
+}
+
+// The rungs' sizes, and the buffer's.
+fn shape(ladder: Counts) -> (List<Size>, Size) {
+  report = ladder.report()
+  (report.rungs.map(rung => rung.size), report.buffered)
+}
+
+fn query(edit ladder: Counts) { _ = ladder.query(0, (size, _) => size, max) }
+
+fn with_builds(cost: Cost, sizes: [Int]) -> Cost {
+  Cost {
+    builds: cost.builds + sizes.size,
+    entries: cost.entries + sizes.sum(),
+    largest: max(cost.largest, sizes.max() else 0),
+  }
+}
+
+// The sizes of the builds that are charged to each row of the report.
+data Builds {
+  buffer_size: List<Int> = [],
+  growth: List<Int> = [],
+  dead: List<Int> = [],
+  bulk: List<Int> = [],
+}
+
+fn expect_builds(edit ladder: Counts, builds: Builds, step: fn(edit Counts)) {
+  before = ladder.report().costs
+  step(edit ladder)
+  expect ladder.report().costs == Costs {
+    buffer_size: with_builds(before.buffer_size, builds.buffer_size),
+    growth: with_builds(before.growth, builds.growth),
+    max_dead_percent: with_builds(before.max_dead_percent, builds.dead),
+    bulk: with_builds(before.bulk, builds.bulk),
+  }
+}
+
+test "a removal rebuilds its own rung, and the others and the buffer keep their indexes" {
+  var ladder = loaded([(1, 20), (21, 25)])
+  ladder.put(26, 0)
+  query(edit ladder)
+  expect_builds(edit ladder, Builds { dead: [19] }, (edit it) => it.remove(1))
+  expect shape(ladder) == ([19, 5], 1)
+  expect_builds(edit ladder, Builds {}, query)
+}
+
+test "a rung that shrinks to the next one's level is built as one with it" {
+  var ladder = loaded([(1, 16), (17, 24), (25, 28)])
+  ladder.put(29, 0)
+  expect_builds(edit ladder, Builds { dead: [23] }, (edit it) => it.remove(1))
+  expect shape(ladder) == ([23, 4], 1)
+}
+
+test "a put that also fills the buffer does two builds, and each setting pays for its own" {
+  var ladder = loaded([(1, 20), (21, 25)])
+  for key in 26..=28 { ladder.put(key, 0) }
+  expect_builds(edit ladder, Builds { dead: [19], growth: [9] }, (edit it) => it.put(1, 7))
+  expect shape(ladder) == ([19, 9], 0) and ladder.get(1) == 7
+}
+
+test "a rung that shrinks to a full buffer's level is built as one with it" {
+  var ladder = loaded([(1, 8)])
+  for key in 9..=11 { ladder.put(key, 0) }
+  expect_builds(edit ladder, Builds { dead: [11] }, (edit it) => it.put(1, 7))
+  expect shape(ladder) == ([11], 0)
+}
+
+test "a batch rebuilds each rung that it hits, and leaves the one between them" {
+  var ladder = loaded([(1, 40), (41, 60), (61, 70)])
+  expect_builds(edit ladder, Builds { bulk: [39, 9] }, (edit it) => it.put_all([(1, 7), (61, 7)]))
+  expect shape(ladder) == ([39, 20, 9], 2)
+}
+
+test "with any other limit, one build takes in the smaller rungs and the buffer" {
+  var ladder = loaded([(1, 20), (21, 25)], max_dead_percent: 25)
+  ladder.put(26, 0)
+  for key in 1..=5 { ladder.remove(key) }
+  expect_builds(edit ladder, Builds { dead: [20] }, (edit it) => it.remove(6))
+  expect shape(ladder) == ([20], 0)
+}
+
+test "replacing one key again and again rebuilds its rung once" {
+  var ladder = Counts.new(count_entries, Settings { max_dead_percent: 0 })
+  ladder.put_all(List.filled_by(100_000, key => (key, 0)))
+  expect_builds(edit ladder, Builds { dead: [99_999] }, (edit it) => {
+    for value in 0..1000 { it.put(7, value) }
+  })
+}
+
+test "canceling recent orders seldom rebuilds the old ones" {
+  var ladder = Counts.new(count_entries, Settings { max_dead_percent: 0 })
+  for n in 0..100_000 {
+    ladder.put(n, 0)
+    if n % 10 == 0 and n >= 50 { ladder.remove(n - 50) }
+  }
+
+  expect ladder.size() == 90_005
+  expect ladder.report().costs.total().entries < 4_000_000
+}
