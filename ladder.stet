@@ -248,6 +248,20 @@ fn settle<K: Key + Copy + Owned, V: Owned, Index: Owned>(
     identical(layout, old layout)
   }
 
+  // With a dead limit of 0, a buffer that isn't full is left alone, with its index. So is a rung
+  // with nothing dead, unless a larger one has shrunk to its level or the live entries after it
+  // have reached that.
+  claim if settings.max_dead_percent == 0 and (old layout).buffer().size < settings.buffer_size {
+    identical(layout.buffer(), (old layout).buffer())
+      and identical(layout.buffer_index, old layout.buffer_index)
+  }
+
+  claim if settings.max_dead_percent == 0 {
+    every number, rung in old layout.rungs {
+      if can_stay(old layout, number, settings) { has_index(layout.rungs, rung) }
+    }
+  }
+
   // Any rung that it makes is the last, and the others are as they were.
   claim every number in 0..layout.rungs.size - Int(result.1 > 0) {
     number < (old layout.rungs).size and identical(layout.rungs[number], (old layout.rungs)[number])
@@ -300,6 +314,27 @@ spec fn any_too_dead<K: Owned, V: Owned, Index: Owned>(
   settings: Settings,
 ) -> Bool {
   any rung in rungs { rung.dead * 100 > rung.size() * settings.max_dead_percent }
+}
+
+spec fn can_stay<K: Key + Copy + Owned, V: Owned, Index: Owned>(
+  layout: Layout<K, V, Index>,
+  number: Int,
+  settings: Settings,
+) -> Bool {
+  if not (0 <= number < layout.rungs.size) { return false }
+  level = settings.level(layout.rungs[number].size())
+  layout.rungs[number].dead == 0
+    and settings.level(layout.live_from(number + 1)) < level
+    and every larger in layout.rungs[..number] {
+      larger.dead >= larger.size() or settings.level(larger.size() - larger.dead) > level
+    }
+}
+
+spec fn has_index<K: Owned, V: Owned, Index: Owned>(
+  rungs: [Rung<K, V, Index>],
+  wanted: Rung<K, V, Index>,
+) -> Bool {
+  any rung in rungs { identical(rung.built, wanted.built) }
 }
 
 // Whether a call has either charged nothing, or charged one build to this cause and no other.
