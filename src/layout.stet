@@ -3,7 +3,8 @@
 //     [ rung 0                      | rung 1       | rung 2 | buffer ]
 //
 // Since they're neighbors in one list, merging rungs moves nothing but the entries that fill the
-// gaps of dead ones. This module can rebuild, but doesn't decide when to.
+// gaps of dead ones. An index's positions count from its rung's start, so a whole rung can move
+// down and keep its index. This module can rebuild, but doesn't decide when to.
 
 import ./built { Built }
 import ./store { Entry, Store, live_count }
@@ -150,6 +151,29 @@ pub fn Layout.rebuild_from(edit self, first: Size) -> ignorable Size {
   }
 
   end - start
+}
+
+// Replaces the rungs in first..end with one rung of their live entries, or with none if they have
+// none. The other rungs and the buffer keep their indexes. Returns how many entries it indexed.
+pub fn Layout.rebuild_between(edit self, first: Size, end: Size) -> ignorable Size {
+  require first < end <= @rungs.size
+
+  start = @rungs[first].start
+  old_end = @rungs[end - 1].end
+  @rungs.remove_range(first, end)  // The old indexes are freed before the new one is built.
+  dropped = @store.sweep_between(start, old_end)
+  for edit rung in @rungs[first..] {
+    rung.start -= dropped
+    rung.end -= dropped
+  }
+
+  new_end = old_end - dropped
+  if start < new_end {
+    built = Built.new(@store.entries[start..new_end], @build)
+    @rungs.insert(first, Rung { start, end: new_end, dead: 0, built })
+  }
+
+  new_end - start
 }
 
 pub fn Layout.shrink_to_fit(edit self) { @store.shrink_to_fit() }

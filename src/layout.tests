@@ -46,3 +46,23 @@ test "no rung is made of nothing" {
   layout.rebuild_from(1)
   expect indexes(layout) == [("ab", 0)]
 }
+
+test "a rebuild in the middle leaves the rungs on both sides, and the buffer, with their indexes" {
+  var layout = layout_of(["ab", "cde", "fg", "hi"], "jk")
+  expect layout.index_buffer() == 2
+  expect layout.remove('a') and layout.remove('c') and layout.remove('h')
+  expect layout.rebuild_between(1, 3) == 4
+  expect indexes(layout) == [("ab", 1), ("gdef", 0), ("hi", 1)]
+  expect layout.rungs.all(rung => {
+    spell(layout.store.entries[rung.start..rung.end]) == rung.built.index
+  })
+
+  expect spell(layout.buffer()) == "jk" and layout.buffer_index?.index == "jk"
+}
+
+test "a rung in the middle with nothing live just goes" {
+  var layout = layout_of(["ab", "c", "d"], "e")
+  expect layout.remove('c')
+  expect layout.rebuild_between(1, 2) == 0
+  expect indexes(layout) == [("ab", 0), ("d", 0)] and spell(layout.store.entries) == "abde"
+}

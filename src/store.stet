@@ -1,7 +1,7 @@
 // Holds all of a ladder's entries in one list, and knows which of them are live.
 //
 // An index refers to entries by position, so an entry that's removed or replaced can't just go.
-// It's marked dead, and stays where it is until `discard` is called for it.
+// It's marked dead, and stays where it is until it's discarded or swept.
 
 pub data Entry<K, V> { key: K, value: V }
 
@@ -83,6 +83,50 @@ pub fn Store.sweep(edit self, start: Size) {
     invariant @live[..at] == old @live[..at]
 
     if not @live[at] { @discard(at) }
+  }
+}
+
+// Drops every dead entry in start..end, and returns how many there were. The entries before those
+// stay where they are, and the ones after them move down and keep their order.
+pub fn Store.sweep_between(edit self, start: Size, end: Size) -> Size {
+  require start <= end <= @live.size
+  claim result == end - start - live_count((old @live)[start..end])
+  claim @entries.size == old @entries.size - result
+  claim identical(@entries[..start], old @entries[..start]) and @live[..start] == old @live[..start]
+  claim every at in start..end - result { @live[at] }
+  claim identical(@entries[end - result..], old @entries[end..])
+  claim @live[end - result..] == old @live[end..]
+  claim @has_same_contents(old self)
+
+  var live_end = end
+  for at in reverse start..end {
+    if not @live[at] {
+      live_end -= 1
+      @swap(at, live_end)
+    }
+  }
+
+  @cut(live_end, end)
+  end - live_end
+}
+
+fn Store.swap(edit self, a: Size, b: Size) {
+  require a < @live.size and b < @live.size
+
+  @entries.swap(a, b)
+  @live.swap(a, b)
+  if @live[a] { @positions[@entries[a].key] = a }
+  if @live[b] { @positions[@entries[b].key] = b }
+}
+
+// Drops the entries in start..end, which have to be dead.
+fn Store.cut(edit self, start: Size, end: Size) {
+  require start <= end <= @live.size
+
+  @entries.remove_range(start, end)
+  @live.remove_range(start, end)
+  for at in start..@entries.size {
+    if @live[at] { @positions[@entries[at].key] = at }
   }
 }
 

@@ -26,3 +26,12 @@ test "a sweep drops the dead from its start on, and still finds the entries that
   expect store.live == [false, true, true, true]
   expect store.get("b") == 1 and store.get("d") == 3 and store.get("e") == 4
 }
+
+test "a sweep of the middle keeps the later entries in order, dead or alive, and still finds them" {
+  var store = store_of(["a", "b", "c", "d", "e", "f", "g", "h"])
+  for key in ["a", "b", "d", "g"] { _ = store.hide(key) }
+  expect store.sweep_between(1, 5) == 2
+  expect store.entries.map(entry => entry.key) == ["a", "e", "c", "f", "g", "h"]
+  expect store.live == [false, true, true, true, false, true]
+  expect store.get("c") == 2 and store.get("e") == 4 and store.get("f") == 5 and store.get("h") == 7
+}
