@@ -78,12 +78,11 @@ pub fn Ladder.put(edit self, take key: K, take value: V) -> ignorable Bool {
 
   is_new = @layout.put(key, value)
   @changes += 1
-  (cause, built) = settle(edit @layout, @settings)
-  charge(edit @costs, cause, built)
+  settle(edit @layout, edit @costs, @settings)
   is_new
 }
 
-// Puts each pair in turn, so a key's last value wins, but builds at most one index.
+// Puts each pair in turn, so a key's last value wins, but only rebuilds after the last.
 pub fn Ladder.put_all(edit self, take pairs: List<(K, V)>) {
   claim every key: K {
     identical(@get(key), last_value(old pairs, key, (old self).get(key)))
@@ -106,8 +105,7 @@ pub fn Ladder.put_all(edit self, take pairs: List<(K, V)>) {
     _ = @layout.put(key, value)
   }
 
-  (_, built) = settle(edit @layout, @settings)
-  charge(edit @costs, :bulk, built)
+  settle(edit @layout, edit @costs, @settings, sole_payer: :bulk)
 }
 
 // Removes a key. Returns true if it was there.
@@ -125,8 +123,7 @@ pub fn Ladder.remove(edit self, key: K) -> ignorable Bool {
 
   if not @layout.remove(key) { return false }
   @changes += 1
-  (cause, built) = settle(edit @layout, @settings)
-  charge(edit @costs, cause, built)
+  settle(edit @layout, edit @costs, @settings)
   true
 }
 
@@ -223,12 +220,14 @@ pub fn Ladder.report(self) -> Report {
   }
 }
 
-// Does the one rebuild that the settings call for after a change, if any. Returns its cause and its
-// size, which is 0 if nothing was built.
+// Does the rebuilding that the settings call for after a change, if any. Each build is charged to
+// its own cause, unless there's one payer for them all.
 fn settle<K: Key + Copy + Owned, V: Owned, Index: Owned>(
   edit layout: Layout<K, V, Index>,
+  edit costs: Costs,
   settings: Settings,
-) -> (Cause, Size) {
+  sole_payer: Cause? = none,
+) {
   claim layout.store.has_same_contents(old layout.store)
   claim layout.buffer().size < settings.buffer_size
   claim if levels_descend(old layout.rungs, settings) { levels_descend(layout.rungs, settings) }
@@ -262,6 +261,105 @@ fn settle<K: Key + Copy + Owned, V: Owned, Index: Owned>(
     }
   }
 
+  if settings.max_dead_percent > 0 {
+    (cause, built) = rebuild_together(edit layout, settings)
+    charge(edit costs, sole_payer else cause, built)
+    return
+  }
+
+  // At this limit every death costs a rebuild. If that took in the newer entries too, they'd be in
+  // a large rung when they died in turn, so each rung is rebuilt apart from the rest.
+  //
+  // This goes from the smallest to the largest, and each build takes in what it has to of the
+  // larger rungs. So nothing that comes later can need its entries again.
+  if layout.buffer().size >= settings.buffer_size {
+    (cause, built) = rebuild_buffer(edit layout, settings)
+    charge(edit costs, sole_payer else cause, built)
+  }
+
+  while layout.rungs.find_last_where(rung => rung.dead > 0) is some(number) {
+    charge(edit costs, sole_payer else :too_many_dead, rebuild_rung(edit layout, settings, number))
+  }
+}
+
+// Makes a rung of the buffer, for a dead limit of 0. Returns the build's cause and its size.
+fn rebuild_buffer<K: Key + Copy + Owned, V: Owned, Index: Owned>(
+  edit layout: Layout<K, V, Index>,
+  settings: Settings,
+) -> (Cause, Size) {
+  first = first_to_merge(layout.rungs, layout.buffer().size, settings)
+
+  // A rung with nothing live needs no build, so its dead don't pay for this one.
+  cause: Cause = if layout.rungs[first..].any(rung => 0 < rung.dead < rung.size()) {
+    :too_many_dead
+  } else if first < layout.rungs.size {
+    :merge
+  } else {
+    :buffer
+  }
+
+  (cause, layout.rebuild_from(first))
+}
+
+// Rebuilds the last rung that has any dead, for a dead limit of 0. Returns the build's size, which
+// is 0 if the rung had nothing live, and just went.
+fn rebuild_rung<K: Key + Copy + Owned, V: Owned, Index: Owned>(
+  edit layout: Layout<K, V, Index>,
+  settings: Settings,
+  number: Size,
+) -> Size {
+  var live = layout.rungs[number].live(), end = number + 1
+  if live == 0 { return layout.rebuild_between(number, end) }
+
+  if end < layout.rungs.size and settings.level(live) <= settings.level(layout.rungs[end].size()) {
+    live += layout.rungs[end].size()
+    end += 1
+  }
+
+  layout.rebuild_between(first_to_merge(layout.rungs[..number], live, settings), end)
+}
+
+// A new rung of `size` entries is to follow these, and absorbs each one whose live entries aren't
+// on a higher level. Returns where those begin.
+fn first_to_merge<K: Owned, V: Owned, Index: Owned>(
+  rungs: [Rung<K, V, Index>],
+  size: Size,
+  settings: Settings,
+) -> Size {
+  var first = rungs.size, merged = size
+  while first > 0 and settings.level(rungs[first - 1].live()) <= settings.level(merged) {
+    first -= 1
+    merged += rungs[first].live()
+  }
+
+  first
+}
+
+// Does the one rebuild that a dead limit above 0 calls for after a change, if any. Returns its
+// cause and its size, which is 0 if nothing was built.
+fn rebuild_together<K: Key + Copy + Owned, V: Owned, Index: Owned>(
+  edit layout: Layout<K, V, Index>,
+  settings: Settings,
+) -> (Cause, Size) {
+  claim layout.store.has_same_contents(old layout.store)
+  claim layout.buffer().size < settings.buffer_size
+  claim if levels_descend(old layout.rungs, settings) { levels_descend(layout.rungs, settings) }
+  claim every rung in layout.rungs { not settings.has_too_many_dead(rung.dead, rung.size()) }
+
+  // It does no more than it has to. A rung is left alone, unless it or a larger one has too many
+  // dead entries, or the live entries after it have reached its level.
+  claim every number, rung in old layout.rungs {
+    if not any_too_dead((old layout.rungs)[..=number], settings)
+        and settings.level((old layout).live_from(number + 1)) < settings.level(rung.size()) {
+      number < layout.rungs.size and identical(layout.rungs[number], rung)
+    }
+  }
+
+  claim if not any_too_dead(old layout.rungs, settings)
+      and (old layout).buffer().size < settings.buffer_size {
+    identical(layout, old layout)
+  }
+
   // Any rung that it makes is the last, and the others are as they were.
   claim every number in 0..layout.rungs.size - Int(result.1 > 0) {
     number < (old layout.rungs).size and identical(layout.rungs[number], (old layout.rungs)[number])
@@ -276,8 +374,8 @@ fn settle<K: Key + Copy + Owned, V: Owned, Index: Owned>(
   overdue = layout.rungs.find_where(rung => settings.has_too_many_dead(rung.dead, rung.size()))
   if overdue is none and layout.buffer().size < settings.buffer_size { return (:buffer, 0) }
 
-  // The smaller rungs always go in too. Leaving them out would leave a gap in the list, and since
-  // they're on lower levels, they only add a constant factor to the work.
+  // The smaller rungs always go in too, which leaves fewer to search. Since they're on lower
+  // levels, they only add a constant factor to the work.
   var first = overdue else layout.rungs.size
 
   // The new rung absorbs each one that isn't on a higher level. That's all worked out before

@@ -19,6 +19,7 @@ pub data Rung<K: Owned, V: Owned, Index: Owned> {
 } where start < end
 
 pub fn Rung.size(self) -> Size { @end - @start }
+pub fn Rung.live(self) -> Size { @size() - @dead }
 
 pub type Layout<K: Key + Copy + Owned, V: Owned, Index: Owned> {
   pub readonly build: fn([Entry<K, V>]) -> Index,

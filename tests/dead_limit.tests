@@ -86,6 +86,28 @@ test "a batch rebuilds each rung that it hits, and leaves the one between them" 
   expect shape(ladder) == ([39, 20, 9], 2)
 }
 
+test "a rung with nothing live just goes" {
+  var ladder = loaded([(1, 8), (9, 12)])
+  for key in 9..=11 { ladder.remove(key) }
+  expect_builds(edit ladder, Builds {}, (edit it) => it.put(12, 7))
+  expect shape(ladder) == ([8], 1)
+}
+
+test "if that put fills the buffer, it's charged as the merge that it would have been" {
+  var ladder = loaded([(1, 8), (9, 12)])
+  for key in 9..=11 { ladder.remove(key) }
+  for key in 13..=15 { ladder.put(key, 0) }
+  expect_builds(edit ladder, Builds { growth: [4] }, (edit it) => it.put(12, 7))
+  expect shape(ladder) == ([8, 4], 0)
+}
+
+test "a rung that both a shrunken rung and a full buffer need is built once, with both" {
+  var ladder = loaded([(1, 8), (9, 12)])
+  for key in 13..=15 { ladder.put(key, 0) }
+  expect_builds(edit ladder, Builds { dead: [15] }, (edit it) => it.put(1, 7))
+  expect shape(ladder) == ([15], 0)
+}
+
 test "with any other limit, one build takes in the smaller rungs and the buffer" {
   var ladder = loaded([(1, 20), (21, 25)], max_dead_percent: 25)
   ladder.put(26, 0)

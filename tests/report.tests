@@ -82,7 +82,7 @@ test "a batch pays for the merge or the rebuild for the dead that it sets off" {
 }
 
 test "a rebuild for the dead is charged to them, even if it takes in a larger rung" {
-  var ladder = Values.new(values, Settings { buffer_size: 4, max_dead_percent: 0 })
+  var ladder = Values.new(values, Settings { buffer_size: 4, max_dead_percent: 1 })
   ladder.put_all(List.filled_by(8, n => (n, n)))
   ladder.put_all(List.filled_by(7, n => (8 + n, n)))
   ladder.put_all([(15, 0), (16, 0)])

@@ -68,7 +68,57 @@ fn Model.settle(edit self) -> (Size, Bool) {
   (keys.size, is_merge)
 }
 
+// What one rung will be made of, with a dead limit of 0. The counts are of the old rungs in it.
+type Group { keys: List<Int>, hit: Size = 0, others: Size = 0, has_buffer: Bool = false }
+
+// Returns the groups that it had to build.
+fn Model.settle_at_zero(edit self) -> List<Group> {
+  var groups = @rungs.filter(rung => not rung.live.is_empty()).map(rung => {
+    is_hit = rung.live.size < rung.size
+    Group { keys: rung.live, hit: Int(is_hit), others: Int(not is_hit) }
+  })
+
+  if @buffer.size >= @settings.buffer_size {
+    groups.push(Group { keys: replace(edit @buffer, []), has_buffer: true })
+  }
+
+  while @last_clash(groups) is some(at) {
+    smaller = groups.remove(at)
+    edit larger = groups[at - 1]
+    larger.keys.extend(smaller.keys)
+    larger.hit += smaller.hit
+    larger.others += smaller.others
+    larger.has_buffer = smaller.has_buffer
+  }
+
+  @rungs = groups.map(group => ModelRung { size: group.keys.size, live: group.keys })
+  groups.filter(group => group.hit > 0 or group.others > 1 or group.has_buffer)
+}
+
+// The last group that isn't on a lower level than the one before it.
+fn Model.last_clash(self, groups: [Group]) -> Size? {
+  for at in reverse 1..groups.size {
+    if @level(groups[at].keys.size) >= @level(groups[at - 1].keys.size) { return at }
+  }
+
+  none
+}
+
+fn Model.settle_and_charge_at_zero(edit self) {
+  would_merge = @rungs.last() is some(last) and @level(last.size) <= @level(@buffer.size)
+  for group in @settle_at_zero() {
+    if group.hit > 0 {
+      add_build(edit @costs.max_dead_percent, group.keys.size)
+    } else if would_merge {
+      add_build(edit @costs.growth, group.keys.size)
+    } else {
+      add_build(edit @costs.buffer_size, group.keys.size)
+    }
+  }
+}
+
 fn Model.settle_and_charge(edit self) {
+  if @settings.max_dead_percent == 0 { return @settle_and_charge_at_zero() }
   is_for_dead = @has_overdue_rung()
   (size, is_merge) = @settle()
   if is_for_dead {
@@ -107,8 +157,12 @@ fn Model.follow(edit self, step: Step) {
     }
     :put_all(keys) => {
       for key in keys { @add(key) }
-      (size, _) = @settle()
-      add_build(edit @costs.bulk, size)
+      if @settings.max_dead_percent == 0 {
+        for group in @settle_at_zero() { add_build(edit @costs.bulk, group.keys.size) }
+      } else {
+        (size, _) = @settle()
+        add_build(edit @costs.bulk, size)
+      }
     }
     :compact => {
       keys = @keys()
