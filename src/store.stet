@@ -125,8 +125,17 @@ fn Store.cut(edit self, start: Size, end: Size) {
 
   @entries.remove_range(start, end)
   @live.remove_range(start, end)
-  for at in start..@entries.size {
-    if @live[at] { @positions[@entries[at].key] = at }
+
+  // Looking up one key takes about as long as stepping through 16, so the faster way depends on how
+  // many have moved.
+  if (@entries.size - start) * 16 < @positions.size {
+    for at in start..@entries.size {
+      if @live[at] { @positions[@entries[at].key] = at }
+    }
+  } else {
+    for _, edit at in @positions {
+      if at >= end { at -= end - start }
+    }
   }
 }
 

@@ -35,3 +35,14 @@ test "a sweep of the middle keeps the later entries in order, dead or alive, and
   expect store.live == [false, true, true, true, false, true]
   expect store.get("c") == 2 and store.get("e") == 4 and store.get("f") == 5 and store.get("h") == 7
 }
+
+test "every key is found after a sweep of the middle, whether few entries move or many" {
+  var store = Store<Int, Int>.new()
+  for key in 0..100 { _ = store.put(key, key) }
+  start = each(0, 50, 92, 96)
+  for key in [start, start + 2, 99] { _ = store.hide(key) }
+  expect store.sweep_between(start, start + 3) == 2
+  for key in 0..100 {
+    expect store.get(key) == if [start, start + 2, 99].has(key) { none } else { some(key) }
+  }
+}
