@@ -6,9 +6,10 @@
 
 pub module
 
-import ./src/layout { Layout, Rung, differ_only_in_dead }
-import ./src/report { Cause, charge, is_charged }
-import ./src/schedule
+import ./src/built { Built }
+import ./src/layout { Layout, Rung, built_once, differ_only_in_dead, is_moved }
+import ./src/report { Cause, charge, is_charged_once, spares_others }
+import ./src/schedule { levels_grow_with_size }
 import ./src/store { live_count }
 import ./src/view
 
@@ -74,9 +75,22 @@ pub fn Ladder.put(edit self, take key: K, take value: V) -> ignorable Bool {
   claim @size() == (old self).size() + Int(result)
   claim @settings == old @settings
   claim @changes == old @changes + 1
-  claim charges_only(old self, self, payer(old self, old key, self))
+  claim counts_each_build(old @layout, @layout, old @costs, @costs)
+  claim if @settings.max_dead_percent == 0 and death_passes_limit(old self, old key) {
+    charges_apart(old self, old key, self)
+  } else {
+    charges_only(old self, self, payer(old self, old key, self))
+  }
 
   is_new = @layout.put(key, value)
+  prove any_too_dead(@layout.rungs, @settings) == death_passes_limit(old self, old key)
+  prove if @settings.max_dead_percent == 0 and death_passes_limit(old self, old key) {
+    has_one_death_at_most(@layout.rungs)
+      and any_partly_dead(@layout.rungs) == shares_its_rung(old self, old key)
+      and buffer_payer(@layout.rungs, @layout.buffer().size, @settings)
+        == buffer_payer(old @layout.rungs, (old @layout).buffer().size + 1, @settings)
+  }
+
   @changes += 1
   settle(edit @layout, edit @costs, @settings)
   is_new
@@ -90,7 +104,9 @@ pub fn Ladder.put_all(edit self, take pairs: List<(K, V)>) {
 
   claim @settings == old @settings
   claim @changes == old @changes + (old pairs).size
-  claim charges_only(old self, self, :bulk)
+  claim counts_each_build(old @layout, @layout, old @costs, @costs)
+  claim spares_others(old @costs, @costs, :bulk)
+  claim @settings.max_dead_percent == 0 or charges_only(old self, self, :bulk)
 
   @changes += pairs.size
   for done, (key, value) in take pairs {
@@ -119,6 +135,7 @@ pub fn Ladder.remove(edit self, key: K) -> ignorable Bool {
   claim @size() == (old self).size() - Int(result)
   claim @settings == old @settings
   claim @changes == old @changes + Int(result)
+  claim counts_each_build(old @layout, @layout, old @costs, @costs)
   claim charges_only(old self, self, payer(old self, key, self))
 
   if not @layout.remove(key) { return false }
@@ -135,6 +152,7 @@ pub fn Ladder.compact(edit self) {
   claim @layout.rungs.size <= 1 and @layout.buffer().is_empty()
   claim every rung in @layout.rungs { rung.dead == 0 }
   claim @settings == old @settings and @changes == old @changes
+  claim counts_each_build(old @layout, @layout, old @costs, @costs)
   claim charges_only(old self, self, :bulk)
 
   is_compact = @layout.rungs is [only] and only.dead == 0 and @layout.buffer().is_empty()
@@ -155,6 +173,7 @@ pub fn Ladder.query<K: Key + Copy + Owned, V: Owned, Index: Owned, Answer: Owned
 ) -> Answer fails E {
   claim identical(@layout.store, old @layout.store)
   claim @settings == old @settings and @changes == old @changes
+  claim counts_each_build(old @layout, @layout, old @costs, @costs)
   claim charges_only(old self, self, :buffer)
 
   if @size() == 0 { return empty }  // There may still be rungs, with nothing live in them.
@@ -222,7 +241,7 @@ pub fn Ladder.report(self) -> Report {
 
 // Does the rebuilding that the settings call for after a change, if any. Each build is charged to
 // its own cause, unless there's one payer for them all.
-fn settle<K: Key + Copy + Owned, V: Owned, Index: Owned>(
+inline fn settle<K: Key + Copy + Owned, V: Owned, Index: Owned>(
   edit layout: Layout<K, V, Index>,
   edit costs: Costs,
   settings: Settings,
@@ -230,6 +249,7 @@ fn settle<K: Key + Copy + Owned, V: Owned, Index: Owned>(
 ) {
   claim layout.store.has_same_contents(old layout.store)
   claim layout.buffer().size < settings.buffer_size
+  claim counts_each_build(old layout, layout, old costs, costs)
   claim if levels_descend(old layout.rungs, settings) { levels_descend(layout.rungs, settings) }
   claim every rung in layout.rungs { not settings.has_too_many_dead(rung.dead, rung.size()) }
 
@@ -257,8 +277,33 @@ fn settle<K: Key + Copy + Owned, V: Owned, Index: Owned>(
 
   claim if settings.max_dead_percent == 0 {
     every number, rung in old layout.rungs {
-      if can_stay(old layout, number, settings) { has_index(layout.rungs, rung) }
+      if can_stay(old layout, number, settings) { has_rung(layout.rungs, rung) }
     }
+  }
+
+  // Who pays. One put or removal leaves dead entries in at most one rung, if the limit is 0.
+  claim if sole_payer is some(cause) { spares_others(old costs, costs, cause) }
+  claim if settings.max_dead_percent > 0 or not any_too_dead(old layout.rungs, settings) {
+    cause: Cause = if any_too_dead(old layout.rungs, settings) {
+      :too_many_dead
+    } else if layout.rungs.size > (old layout.rungs).size {
+      :buffer
+    } else {
+      :merge
+    }
+
+    costs == old costs or is_charged_once(old costs, costs, sole_payer else cause)
+  }
+
+  claim if settings.max_dead_percent == 0
+      and sole_payer is none
+      and has_one_death_at_most(old layout.rungs) {
+    is_charged_apart(
+      old costs,
+      costs,
+      any_partly_dead(old layout.rungs),
+      buffer_payer(old layout.rungs, (old layout).buffer().size, settings),
+    )
   }
 
   if settings.max_dead_percent > 0 {
@@ -277,9 +322,7 @@ fn settle<K: Key + Copy + Owned, V: Owned, Index: Owned>(
     charge(edit costs, sole_payer else cause, built)
   }
 
-  while layout.rungs.find_last_where(rung => rung.dead > 0) is some(number) {
-    charge(edit costs, sole_payer else :too_many_dead, rebuild_rung(edit layout, settings, number))
-  }
+  rebuild_hit_rungs(edit layout, edit costs, settings, sole_payer else :too_many_dead)
 }
 
 // Makes a rung of the buffer, for a dead limit of 0. Returns the build's cause and its size.
@@ -287,7 +330,56 @@ fn rebuild_buffer<K: Key + Copy + Owned, V: Owned, Index: Owned>(
   edit layout: Layout<K, V, Index>,
   settings: Settings,
 ) -> (Cause, Size) {
-  first = first_to_merge(layout.rungs, layout.buffer().size, settings)
+  require layout.buffer().size >= settings.buffer_size
+  spec before = old layout
+  claim layout.store.has_same_contents(before.store) and layout.buffer().is_empty()
+  claim built_once(before, layout, result.1) and result.1 > 0
+  claim if levels_descend(before.rungs, settings) { levels_descend(layout.rungs, settings) }
+
+  // The new rung is the last, and those before it are as they were.
+  claim 0 < layout.rungs.size <= before.rungs.size + 1
+  claim {
+    kept = layout.rungs.size - 1
+    identical(layout.rungs[..kept], before.rungs[..kept])
+      and layout.rungs[kept].dead == 0
+      and (result.0 is :too_many_dead) == any_partly_dead(before.rungs[kept..])
+  }
+
+  claim every number in 0..layout.rungs.size {
+    layout.live_from(number) == before.live_from(number)
+  }
+
+  claim every number in layout.rungs.size - 1..before.rungs.size {
+    not is_out_of_reach(before, number, settings)
+  }
+
+  claim result.0 is not :bulk
+  claim if result.0 is not :too_many_dead {
+    (result.0 is :buffer) == (layout.rungs.size > before.rungs.size)
+  }
+
+  claim if result.0 is not :too_many_dead and has_one_death_at_most(before.rungs) {
+    result.0 == buffer_payer(before.rungs, before.buffer().size, settings)
+  }
+
+  first = first_to_merge(layout, settings, layout.rungs.size)
+  prove layout.live_from(first) >= layout.live_from(layout.rungs.size)
+  prove layout.live_from(first) > 0
+  prove if layout.rungs.last() is some(last) and last.dead == 1 and last.live() == 0 {
+    settings.level(last.size()) == 0
+  }
+
+  proof if first > 0 {
+    levels_grow_with_size(settings, layout.rungs[first - 1].live(), layout.rungs[first - 1].size())
+  }
+
+  prove layout.live_from(layout.rungs.size) == layout.buffer().size
+  prove if layout.rungs.last() is some(last) {
+    (first < layout.rungs.size)
+      == (settings.level(last.live()) <= settings.level(layout.buffer().size))
+  } by {
+    prove first == layout.rungs.size or not is_out_of_reach(layout, layout.rungs.size - 1, settings)
+  }
 
   // A rung with nothing live needs no build, so its dead don't pay for this one.
   cause: Cause = if layout.rungs[first..].any(rung => 0 < rung.dead < rung.size()) {
@@ -301,35 +393,191 @@ fn rebuild_buffer<K: Key + Copy + Owned, V: Owned, Index: Owned>(
   (cause, layout.rebuild_from(first))
 }
 
-// Rebuilds the last rung that has any dead, for a dead limit of 0. Returns the build's size, which
-// is 0 if the rung had nothing live, and just went.
-fn rebuild_rung<K: Key + Copy + Owned, V: Owned, Index: Owned>(
+// Rebuilds each rung that has a dead entry, for a dead limit of 0.
+fn rebuild_hit_rungs<K: Key + Copy + Owned, V: Owned, Index: Owned>(
   edit layout: Layout<K, V, Index>,
+  edit costs: Costs,
   settings: Settings,
-  number: Size,
-) -> Size {
-  var live = layout.rungs[number].live(), end = number + 1
-  if live == 0 { return layout.rebuild_between(number, end) }
-
-  if end < layout.rungs.size and settings.level(live) <= settings.level(layout.rungs[end].size()) {
-    live += layout.rungs[end].size()
-    end += 1
+  cause: Cause,
+) {
+  spec before = old layout
+  claim layout.store.has_same_contents(before.store)
+  claim identical(layout.buffer(), before.buffer())
+    and identical(layout.buffer_index, before.buffer_index)
+  claim every rung in layout.rungs { rung.dead == 0 }
+  claim if levels_descend(before.rungs, settings) { levels_descend(layout.rungs, settings) }
+  claim every number, rung in before.rungs {
+    if is_clean(before.rungs[..=number]) and is_out_of_reach(before, number, settings) {
+      number < layout.rungs.size and identical(layout.rungs[number], rung)
+    }
   }
 
-  layout.rebuild_between(first_to_merge(layout.rungs[..number], live, settings), end)
+  claim every number, rung in before.rungs {
+    if can_stay(before, number, settings) { has_rung(layout.rungs, rung) }
+  }
+
+  claim if is_clean(before.rungs) { identical(layout, before) and costs == old costs }
+  claim counts_each_build(before, layout, old costs, costs)
+  claim spares_others(old costs, costs, cause)
+  claim if has_one_death_at_most(before.rungs) {
+    if any_partly_dead(before.rungs) {
+      is_charged_once(old costs, costs, cause)
+    } else {
+      costs == old costs
+    }
+  }
+
+  spec start = layout
+  spec var kept = layout.rungs.size
+  while layout.rungs.find_last_where(rung => rung.dead > 0) is some(number) {
+    invariant layout.store.has_same_contents(start.store)
+    invariant identical(layout.buffer(), start.buffer())
+      and identical(layout.buffer_index, start.buffer_index)
+    invariant 0 <= kept <= layout.rungs.size and kept <= start.rungs.size
+    invariant identical(layout.rungs[..kept], start.rungs[..kept])
+      and is_clean(layout.rungs[kept..])
+    invariant every n in 0..=kept { layout.live_from(n) == start.live_from(n) }
+    invariant if levels_descend(start.rungs, settings) { levels_descend(layout.rungs, settings) }
+    invariant every n in kept..start.rungs.size {
+      not (is_clean(start.rungs[..=n]) and is_out_of_reach(start, n, settings))
+    }
+
+    invariant every n in kept..start.rungs.size {
+      if can_stay(start, n, settings) { has_rung(layout.rungs[kept..], start.rungs[n]) }
+    }
+
+    invariant counts_each_build(start, layout, old costs, costs)
+    invariant spares_others(old costs, costs, cause)
+    invariant if kept == start.rungs.size {
+      identical(layout, start) and costs == old costs
+    } else {
+      not is_clean(start.rungs[kept..])
+    }
+
+    invariant if has_one_death_at_most(start.rungs) and kept < start.rungs.size {
+      if any_partly_dead(start.rungs) {
+        is_charged_once(old costs, costs, cause)
+      } else {
+        costs == old costs
+      }
+    }
+
+    (first, end) = rungs_to_rebuild(layout, settings, number)
+    spec previous = layout.rungs
+    prove number < kept
+    prove every n in first..start.rungs.size {
+      if can_stay(start, n, settings) { has_rung(previous[end..], start.rungs[n]) }
+    } by {
+      prove if can_stay(start, n, settings) and n < kept {
+        end <= n and is_moved(previous[end..][n - end], start.rungs[n])
+      }
+
+      prove if can_stay(start, n, settings) and n >= kept and kept < end {
+        not is_moved(previous[kept], start.rungs[n])
+      }
+    }
+
+    charge(edit costs, cause, layout.rebuild_between(first, end))
+    spec moved = layout.rungs.size - (previous.size - end)
+    prove every n in first..start.rungs.size {
+      if can_stay(start, n, settings) { has_rung(layout.rungs[first..], start.rungs[n]) }
+    } by {
+      moved_rungs_are_kept(previous[end..], layout.rungs[first..], start.rungs[n])
+    }
+
+    prove if levels_descend(previous, settings) { levels_descend(layout.rungs, settings) } by {
+      prove levels_descend(layout.rungs[..moved], settings)
+      prove levels_descend(layout.rungs[moved..], settings)
+      prove if 0 < moved < layout.rungs.size {
+        settings.level(layout.rungs[moved - 1].size()) > settings.level(layout.rungs[moved].size())
+      }
+    }
+
+    spec kept = first
+  }
 }
 
-// A new rung of `size` entries is to follow these, and absorbs each one whose live entries aren't
-// on a higher level. Returns where those begin.
-fn first_to_merge<K: Owned, V: Owned, Index: Owned>(
-  rungs: [Rung<K, V, Index>],
-  size: Size,
+// The range of rungs that has to be built as one, if this is the last that has a dead entry.
+fn rungs_to_rebuild<K: Key + Copy + Owned, V: Owned, Index: Owned>(
+  layout: Layout<K, V, Index>,
   settings: Settings,
+  number: Size,
+) -> (Size, Size) {
+  require number < layout.rungs.size
+  spec rungs = layout.rungs
+  claim result.0 <= number < result.1 <= rungs.size
+  claim every n in result.0..number { not is_out_of_reach(layout, n, settings) }
+  claim every n in number + 1..result.1 {
+    rungs[number].live() > 0
+      and settings.level(rungs[number].live()) <= settings.level(rungs[n].size())
+  }
+
+  claim {
+    size = layout.live_from(result.0) - layout.live_from(result.1)
+    if rungs[number].live() == 0 {
+      result == (number, number + 1) and size == 0
+    } else {
+      size > 0
+        and (result.0 == 0 or settings.level(rungs[result.0 - 1].size()) > settings.level(size))
+        and if levels_descend(rungs, settings)
+            and is_clean(rungs[number + 1..])
+            and result.1 < rungs.size {
+              settings.level(size) > settings.level(rungs[result.1].size())
+            }
+    }
+  }
+
+  live = layout.rungs[number].live()
+  if live == 0 { return (number, number + 1) }  // It just goes.
+
+  joins_next = layout.rungs.get(number + 1) is some(next)
+    and settings.level(live) <= settings.level(next.size())
+  end = number + 1 + Int(joins_next)
+  first = first_to_merge(layout, settings, number, spared: layout.live_from(end))
+  spec size = layout.live_from(first) - layout.live_from(end)
+  prove layout.live_from(first) >= layout.live_from(number)
+  prove layout.live_from(number) == live + layout.live_from(number + 1)
+  prove if joins_next {
+    layout.live_from(number + 1) == layout.rungs[number + 1].live() + layout.live_from(end)
+  }
+
+  proof levels_grow_with_size(settings, live, size)
+  proof if joins_next {
+    levels_grow_with_size(settings, layout.rungs[number + 1].live(), size)
+  }
+
+  proof if first > 0 {
+    levels_grow_with_size(settings, layout.rungs[first - 1].live(), layout.rungs[first - 1].size())
+  }
+
+  (first, end)
+}
+
+// A new rung is to be made of the live entries from rung `from` on, but for the last `spared` of
+// them. It absorbs each earlier rung that wouldn't be on a higher level. Returns where those begin.
+fn first_to_merge<K: Key + Copy + Owned, V: Owned, Index: Owned>(
+  layout: Layout<K, V, Index>,
+  settings: Settings,
+  from: Size,
+  spared: Size = 0,
 ) -> Size {
-  var first = rungs.size, merged = size
-  while first > 0 and settings.level(rungs[first - 1].live()) <= settings.level(merged) {
+  require from <= layout.rungs.size
+  claim result <= from
+  claim result == 0
+    or (spared <= layout.live_from(result)
+      and settings.level(layout.rungs[result - 1].live())
+        > settings.level(layout.live_from(result) - spared))
+  claim every number in result..from { not is_out_of_reach(layout, number, settings) }
+
+  var first = from
+  while first > 0
+      and settings.level(layout.rungs[first - 1].live())
+        <= settings.level(layout.live_from(first) - spared) {
+    invariant first <= from
+    invariant every number in first..from { not is_out_of_reach(layout, number, settings) }
+
+    proof levels_grow_with_size(settings, layout.live_from(first) - spared, layout.live_from(first))
     first -= 1
-    merged += rungs[first].live()
   }
 
   first
@@ -343,6 +591,7 @@ fn rebuild_together<K: Key + Copy + Owned, V: Owned, Index: Owned>(
 ) -> (Cause, Size) {
   claim layout.store.has_same_contents(old layout.store)
   claim layout.buffer().size < settings.buffer_size
+  claim built_once(old layout, layout, result.1)
   claim if levels_descend(old layout.rungs, settings) { levels_descend(layout.rungs, settings) }
   claim every rung in layout.rungs { not settings.has_too_many_dead(rung.dead, rung.size()) }
 
@@ -414,25 +663,65 @@ spec fn any_too_dead<K: Owned, V: Owned, Index: Owned>(
   any rung in rungs { rung.dead * 100 > rung.size() * settings.max_dead_percent }
 }
 
+spec fn is_clean<K: Owned, V: Owned, Index: Owned>(rungs: [Rung<K, V, Index>]) -> Bool {
+  every rung in rungs { rung.dead == 0 }
+}
+
+spec fn any_partly_dead<K: Owned, V: Owned, Index: Owned>(rungs: [Rung<K, V, Index>]) -> Bool {
+  any rung in rungs { 0 < rung.dead < rung.size() }
+}
+
+spec fn has_one_death_at_most<K: Owned, V: Owned, Index: Owned>(
+  rungs: [Rung<K, V, Index>],
+) -> Bool {
+  every j in 0..rungs.size {
+    rungs[j].dead <= 1 and every i in 0..j { rungs[i].dead == 0 or rungs[j].dead == 0 }
+  }
+}
+
+// Whether the live entries after a rung are on a lower level than its own live entries.
+spec fn is_out_of_reach<K: Key + Copy + Owned, V: Owned, Index: Owned>(
+  layout: Layout<K, V, Index>,
+  number: Int,
+  settings: Settings,
+) -> Bool {
+  0 <= number < layout.rungs.size
+    and settings.level(layout.live_from(number + 1)) < settings.level(layout.rungs[number].live())
+}
+
 spec fn can_stay<K: Key + Copy + Owned, V: Owned, Index: Owned>(
   layout: Layout<K, V, Index>,
   number: Int,
   settings: Settings,
 ) -> Bool {
-  if not (0 <= number < layout.rungs.size) { return false }
-  level = settings.level(layout.rungs[number].size())
-  layout.rungs[number].dead == 0
-    and settings.level(layout.live_from(number + 1)) < level
+  is_out_of_reach(layout, number, settings)
+    and layout.rungs[number].dead == 0
     and every larger in layout.rungs[..number] {
-      larger.dead >= larger.size() or settings.level(larger.size() - larger.dead) > level
+      larger.live() == 0
+        or settings.level(larger.live()) > settings.level(layout.rungs[number].size())
     }
 }
 
-spec fn has_index<K: Owned, V: Owned, Index: Owned>(
+spec fn has_rung<K: Owned, V: Owned, Index: Owned>(
   rungs: [Rung<K, V, Index>],
   wanted: Rung<K, V, Index>,
 ) -> Bool {
-  any rung in rungs { identical(rung.built, wanted.built) }
+  any rung in rungs { is_moved(rung, wanted) }
+}
+
+// Whether the costs have grown by just the builds that this call has done, however many there are.
+spec fn counts_each_build<K: Key + Copy + Owned, V: Owned, Index: Owned>(
+  before: Layout<K, V, Index>,
+  after: Layout<K, V, Index>,
+  old_costs: Costs,
+  costs: Costs,
+) -> Bool {
+  builds = Built<K, V, Index>.new.calls.size
+  entries = after.built_sizes.sum() - before.built_sizes.sum()
+  identical(after.builder, before.builder)
+    and (builds > 0 or costs == old_costs)
+    and costs.builds_in_all() == old_costs.builds_in_all() + builds
+    and costs.entries_in_all() == old_costs.entries_in_all() + entries
 }
 
 // Whether a call has either charged nothing, or charged one build to this cause and no other.
@@ -441,8 +730,49 @@ spec fn charges_only<K: Key + Copy + Owned, V: Owned, Index: Owned>(
   after: Ladder<K, V, Index>,
   cause: Cause,
 ) -> Bool {
-  size = after.costs.entries_in_all() - before.costs.entries_in_all()
-  after.costs == before.costs or is_charged(before.costs, after.costs, cause, size)
+  after.costs == before.costs or is_charged_once(before.costs, after.costs, cause)
+}
+
+// Who pays, with a dead limit of 0, for a put that replaces an entry in a rung. That limit pays for
+// one build, unless the rung had no other entry. Only a put that fills the buffer can do another.
+spec fn charges_apart<K: Key + Copy + Owned, V: Owned, Index: Owned>(
+  before: Ladder<K, V, Index>,
+  key: K,
+  after: Ladder<K, V, Index>,
+) -> Bool {
+  is_charged_apart(
+    before.costs,
+    after.costs,
+    shares_its_rung(before, key),
+    buffer_payer(before.layout.rungs, before.layout.buffer().size + 1, before.settings),
+  )
+}
+
+spec fn shares_its_rung<K: Key + Copy + Owned, V: Owned, Index: Owned>(
+  ladder: Ladder<K, V, Index>,
+  key: K,
+) -> Bool {
+  at = ladder.layout.store.positions.get(key) else return false
+  any rung in ladder.layout.rungs { rung.start <= at < rung.end and rung.size() > 1 }
+}
+
+// Whether the dead limit has paid for one build or for none, as `dead_pay` says, and the only other
+// charge, if there is one, is one build for the buffer.
+spec fn is_charged_apart(before: Costs, after: Costs, dead_pay: Bool, for_buffer: Cause?) -> Bool {
+  between = Costs { ..after, max_dead_percent: before.max_dead_percent }
+  (between == before or (for_buffer is some(cause) and is_charged_once(before, between, cause)))
+    and if dead_pay { is_charged_once(between, after, :too_many_dead) } else { after == between }
+}
+
+// The setting that pays for a buffer of this size when nothing has died, or none if it isn't full.
+spec fn buffer_payer<K: Owned, V: Owned, Index: Owned>(
+  rungs: [Rung<K, V, Index>],
+  size: Int,
+  settings: Settings,
+) -> Cause? {
+  if not (settings.buffer_size <= size <= 1 << 56) { return none }
+  last = rungs.last() else return :buffer
+  if settings.level(last.size()) <= settings.level(size) { :merge } else { :buffer }
 }
 
 // The setting that pays if putting or removing this key sets off a build.
@@ -488,4 +818,14 @@ proof fn levels_bound_height<K: Owned, V: Owned, Index: Owned>(
     prove settings.level(rungs[rungs.size - 1].size()) >= 0
     power_grows_with_exponent(settings.growth, rungs.size - 1, settings.level(rungs[0].size()))
   }
+}
+
+proof fn moved_rungs_are_kept<K: Owned, V: Owned, Index: Owned>(
+  before: [Rung<K, V, Index>],
+  after: [Rung<K, V, Index>],
+  wanted: Rung<K, V, Index>,
+) {
+  require before.size <= after.size
+  require every i in 0..before.size { is_moved(after[after.size - before.size + i], before[i]) }
+  claim if has_rung(before, wanted) { has_rung(after, wanted) }
 }

@@ -1,10 +1,12 @@
 // Laws about what a user's own functions see. This file is only here for its proofs, and the
 // package's users can't import it.
 import ./ladder { Entry, Ladder, Settings, View }
-import ./src/layout { Rung }
+import ./src/built { Builder, Built }
+import ./src/layout { is_fit_to_build }
 
 // The index's type is a list of entries, so that it can show what it was built from.
-type Copies = Ladder<Int, Int, List<Entry<Int, Int>>>
+type Listed = List<Entry<Int, Int>>
+type Copies = Ladder<Int, Int, Listed>
 
 // A query finds a key once, with its newest value, or not at all if it isn't in the ladder.
 pub fn query_for(edit ladder: Copies, key: Int) -> List<Int> {
@@ -100,9 +102,17 @@ fn build(entries: [Entry<Int, Int>]) -> List<Entry<Int, Int>> { copy entries }
 
 const stored_build: fn([Entry<Int, Int>]) -> List<Entry<Int, Int>> = build
 
+// `Built.new` runs it once, and nothing else can reach it, so the laws can count those calls.
+pub fn build_once(entries: [Entry<Int, Int>]) {
+  claim build.calls.size == 1
+  claim before build(given) { given == entries }
+
+  _ = Built.new(entries, Builder.new(build))
+}
+
 // A ladder that was made with that `build`.
 pub type Watched { ladder: Copies }
-  claim identical(@ladder.layout.build, stored_build)
+  claim identical(@ladder.layout.builder, Builder.new(stored_build))
 
 pub fn Watched.new(settings: Settings) -> Watched {
   claim build never called
@@ -114,24 +124,31 @@ pub fn Watched.new(settings: Settings) -> Watched {
 pub type Edit = put(Int, Int) | put_all(List<(Int, Int)>) | remove(Int) | compact | query
 
 pub fn Watched.apply(edit self, call: Edit) {
-  // A call does at most one build, of a list that isn't empty and has no key twice.
-  claim build.calls.size <= 1
-  claim before build(entries) { not entries.is_empty() }
-  claim before build(entries) {
-    every j in 0..entries.size {
-      every i in 0..j { entries[i].key != entries[j].key }
-    }
+  // A call does at most one build, except that with a dead limit of 0 a put may do two, and a
+  // put_all more.
+  claim if succeeds and @ladder.settings.max_dead_percent > 0 {
+    Built<Int, Int, Listed>.new.calls.size <= 1
   }
 
-  // The report counts that build once, and nothing else.
-  claim build called or @ladder.costs == old @ladder.costs
-  claim every build(entries) returned _ {
-    @ladder.costs.builds_in_all() == (old @ladder.costs).builds_in_all() + 1
-      and @ladder.costs.entries_in_all() == (old @ladder.costs).entries_in_all() + entries.size
+  claim if succeeds and call is not :put_all(_) {
+    Built<Int, Int, Listed>.new.calls.size <= 1 + Int(call is :put(_, _))
   }
+
+  // Each build is of a list that isn't empty and has no key twice.
+  claim before Built<Int, Int, Listed>.new(entries, _) { is_fit_to_build(entries) }
+
+  // The report counts each build once, with its size, and nothing else.
+  claim Built<Int, Int, Listed>.new called or @ladder.costs == old @ladder.costs
+  claim @ladder.costs.builds_in_all()
+    == (old @ladder.costs).builds_in_all() + Built<Int, Int, Listed>.new.calls.size
+  claim @ladder.costs.entries_in_all() - (old @ladder.costs).entries_in_all()
+    == @ladder.layout.built_sizes.sum() - (old @ladder.layout.built_sizes).sum()
 
   match call {
-    :put(key, value) => @ladder.put(key, value)
+    :put(key, value) => {
+      @ladder.put(key, value)
+      prove @ladder.costs.builds_in_all() <= (old @ladder.costs).builds_in_all() + 2
+    }
     :put_all(pairs) => @ladder.put_all(pairs)
     :remove(key) => @ladder.remove(key)
     :compact => @ladder.compact()
@@ -149,58 +166,14 @@ pub fn Watched.read_all(self, key: Int) {
   _ = (@ladder.get(key), @ladder.has(key), @ladder.size(), @ladder.report())
 }
 
-// Such a ladder, in which each index is what `build` returned for the entries that it's kept
-// beside. It starts out so, and each call that can edit it keeps it so.
-pub type Paired { ladder: Copies }
-  claim identical(@ladder.layout.build, stored_build)
-  claim every rung in @ladder.layout.rungs { identical(rung.built.index, rung.built.source) }
-  claim if @ladder.layout.buffer_index is some(built) { identical(built.index, built.source) }
-
-pub fn Paired.new(settings: Settings) -> Paired { Paired { ladder: Copies.new(build, settings) } }
-
-pub fn Paired.put(edit self, key: Int, value: Int) {
-  @ladder.put(key, value)
-  spec has_built = @ladder.costs != old @ladder.costs
-  prove keeps_old_indexes(old @ladder.layout.rungs, @ladder.layout.rungs, has_built)
-  prove if has_built { last_index_is_right(@ladder.layout.rungs) }
-}
-
-pub fn Paired.put_all(edit self, take pairs: List<(Int, Int)>) {
-  @ladder.put_all(pairs)
-  spec has_built = @ladder.costs != old @ladder.costs
-  prove keeps_old_indexes(old @ladder.layout.rungs, @ladder.layout.rungs, has_built)
-  prove if has_built { last_index_is_right(@ladder.layout.rungs) }
-}
-
-pub fn Paired.remove(edit self, key: Int) {
-  @ladder.remove(key)
-  spec has_built = @ladder.costs != old @ladder.costs
-  prove keeps_old_indexes(old @ladder.layout.rungs, @ladder.layout.rungs, has_built)
-  prove if has_built { last_index_is_right(@ladder.layout.rungs) }
-}
-
-pub fn Paired.compact(edit self) { @ladder.compact() }
-
-type Rungs = [Rung<Int, Int, List<Entry<Int, Int>>>]
-
-spec fn keeps_old_indexes(before: Rungs, after: Rungs, has_built: Bool) -> Bool {
-  every number in 0..after.size - Int(has_built) {
-    number < before.size and identical(after[number].built, before[number].built)
-  }
-}
-
-spec fn last_index_is_right(rungs: Rungs) -> Bool {
-  if rungs.last() is some(rung) { identical(rung.built.index, rung.built.source) } else { true }
-}
-
 // An index is only ever handed over with a view of the very entries that it was built from.
-pub fn Paired.query(edit self) -> Bool {
+pub fn Watched.query(edit self) -> Bool {
   claim result
 
   @ladder.query(true, matches, (a, b) => a and b)
 }
 
-pub fn Paired.visit(self) -> Bool {
+pub fn Watched.visit(self) -> Bool {
   claim result
 
   var all_match = true

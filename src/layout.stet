@@ -6,7 +6,7 @@
 // gaps of dead ones. An index's positions count from its rung's start, so a whole rung can move
 // down and keep its index. This module can rebuild, but doesn't decide when to.
 
-import ./built { Built }
+import ./built { Builder, Built }
 import ./store { Entry, Store, live_count }
 import ./view { View }
 
@@ -19,14 +19,16 @@ pub data Rung<K: Owned, V: Owned, Index: Owned> {
 } where start < end
 
 pub fn Rung.size(self) -> Size { @end - @start }
-pub fn Rung.live(self) -> Size { @size() - @dead }
+pub fn Rung.live(self) -> Int { @size() - @dead }
 
 pub type Layout<K: Key + Copy + Owned, V: Owned, Index: Owned> {
-  pub readonly build: fn([Entry<K, V>]) -> Index,
+  pub readonly builder: Builder<K, V, Index>,
   pub readonly store: Store<K, V>,
   pub readonly rungs: List<Rung<K, V, Index>>,
   // This is only built on demand, so a run of changes with no query doesn't pay for it.
   pub readonly buffer_index: Built<K, V, Index>? = none,
+  // The size of each build so far, since a claim can't add up the arguments of several calls.
+  pub readonly built_sizes: ProofOnly<List<Size>> = proof_only([]),
 }
   // The rungs cover the list up to the buffer, with no gap and no overlap.
   claim every rung in @rungs { rung.end <= @store.entries.size }
@@ -46,9 +48,12 @@ pub type Layout<K: Key + Copy + Owned, V: Owned, Index: Owned> {
   claim if @buffer_index is some(built) {
     identical(built.source, @store.entries[start_of(@rungs, @rungs.size)..])
   }
+  // Each is what `build` returned for those entries.
+  claim every rung in @rungs { @builder.has_made(rung.built) }
+  claim if @buffer_index is some(built) { @builder.has_made(built) }
 
 pub fn Layout.new(take build: fn([Entry<K, V>]) -> Index) -> Layout<K, V, Index> {
-  Layout { build, store: Store.new(), rungs: [] }
+  Layout { builder: Builder.new(build), store: Store.new(), rungs: [] }
 }
 
 pub fn Layout.buffer_start(self) -> Size { start_of(@rungs, @rungs.size) }
@@ -109,9 +114,12 @@ fn record_death<K: Key + Copy + Owned, V: Owned, Index: Owned>(
 pub fn Layout.index_buffer(edit self) -> Size {
   claim @buffer().is_empty() or @buffer_index is not none
   claim identical(@store, old @store) and identical(@rungs, old @rungs)
+  claim built_once(old self, self, result)
+  claim before Built<K, V, Index>.new(entries, _) { is_fit_to_build(entries) }
 
   if @buffer_index is not none or @buffer().is_empty() { return 0 }
-  @buffer_index = Built.new(@buffer(), @build)
+  @buffer_index = Built.new(@buffer(), @builder)
+  @built_sizes = proof_only(@built_sizes + [@buffer().size])
   @buffer().size
 }
 
@@ -142,13 +150,19 @@ pub fn Layout.rebuild_from(edit self, first: Size) -> ignorable Size {
     rung.dead == 0 and rung.size() == (old self).live_from(first)
   }
 
+  claim every number in 0..=first { @live_from(number) == (old self).live_from(number) }
+  claim built_once(old self, self, result)
+  claim before Built<K, V, Index>.new(entries, _) { is_fit_to_build(entries) }
+
   start = start_of(@rungs, first)
   @rungs.truncate(first)  // The old indexes are freed before the new one is built.
   @buffer_index = none
   @store.sweep(start)
   end = @store.entries.size
   if start < end {
-    @rungs.push(Rung { start, end, dead: 0, built: Built.new(@store.entries[start..end], @build) })
+    built = Built.new(@store.entries[start..end], @builder)
+    @rungs.push(Rung { start, end, dead: 0, built })
+    @built_sizes = proof_only(@built_sizes + [end - start])
   }
 
   end - start
@@ -158,23 +172,62 @@ pub fn Layout.rebuild_from(edit self, first: Size) -> ignorable Size {
 // none. The other rungs and the buffer keep their indexes. Returns how many entries it indexed.
 pub fn Layout.rebuild_between(edit self, first: Size, end: Size) -> ignorable Size {
   require first < end <= @rungs.size
+  claim result == (old self).live_from(first) - (old self).live_from(end)
+  claim every number in 0..=first { @live_from(number) == (old self).live_from(number) }
+  claim built_once(old self, self, result)
+  claim before Built<K, V, Index>.new(entries, _) { is_fit_to_build(entries) }
+  claim @store.has_same_contents(old @store)
+  claim identical(@buffer(), (old self).buffer()) and identical(@buffer_index, old @buffer_index)
+  claim @rungs.size == old @rungs.size - (end - first) + Int(result > 0)
+  claim identical(@rungs[..first], old @rungs[..first])
+  claim if result > 0 { @rungs[first].dead == 0 and @rungs[first].size() == result }
+  claim every number in first + Int(result > 0)..@rungs.size {
+    is_moved(@rungs[number], (old @rungs)[number + old @rungs.size - @rungs.size])
+  }
 
   start = @rungs[first].start
   old_end = @rungs[end - 1].end
+  prove @live_from(first) - @live_from(end) == live_count(@store.live[start..old_end])
   @rungs.remove_range(first, end)  // The old indexes are freed before the new one is built.
   dropped = @store.sweep_between(start, old_end)
-  for edit rung in @rungs[first..] {
-    rung.start -= dropped
-    rung.end -= dropped
+  move_down(edit @rungs[first..], dropped)
+
+  // The other rungs still have the same entries, wherever those now are.
+  prove every number, rung in @rungs {
+    was = (old @rungs)[if number < first { number } else { number + end - first }]
+    is_moved(rung, was)
+      and rung.end <= @store.live.size
+      and @store.live[rung.start..rung.end] == (old @store.live)[was.start..was.end]
+      and identical(@store.entries[rung.start..rung.end], (old @store.entries)[was.start..was.end])
+  }
+
+  prove every rung in @rungs {
+    rung.size() - rung.dead == live_count(@store.live[rung.start..rung.end])
   }
 
   new_end = old_end - dropped
   if start < new_end {
-    built = Built.new(@store.entries[start..new_end], @build)
+    built = Built.new(@store.entries[start..new_end], @builder)
     @rungs.insert(first, Rung { start, end: new_end, dead: 0, built })
+    @built_sizes = proof_only(@built_sizes + [new_end - start])
+  }
+
+  prove every number in 0..=first {
+    start_of(@rungs, number) == start_of(old @rungs, number) and start_of(@rungs, number) <= start
   }
 
   new_end - start
+}
+
+fn move_down<K: Owned, V: Owned, Index: Owned>(edit rungs: [Rung<K, V, Index>], distance: Size) {
+  claim every number, rung in rungs {
+    is_moved(rung, (old rungs)[number]) and rung.start == (old rungs)[number].start - distance
+  }
+
+  for edit rung in rungs {
+    rung.start -= distance
+    rung.end -= distance
+  }
 }
 
 pub fn Layout.shrink_to_fit(edit self) { @store.shrink_to_fit() }
@@ -184,6 +237,33 @@ fn start_of<K: Owned, V: Owned, Index: Owned>(rungs: [Rung<K, V, Index>], number
   require number <= rungs.size
 
   if number == 0 { 0 } else { rungs[number - 1].end }
+}
+
+// Whether a call has built one index of this size, or none if that's 0, and has recorded it.
+pub spec fn built_once<K: Key + Copy + Owned, V: Owned, Index: Owned>(
+  before: Layout<K, V, Index>,
+  after: Layout<K, V, Index>,
+  size: Int,
+) -> Bool {
+  identical(after.builder, before.builder)
+    and Built<K, V, Index>.new.calls.size == Int(size > 0)
+    and (every Built<K, V, Index>.new(entries, _) returned _ { entries.size == size })
+    and after.built_sizes.sum() == before.built_sizes.sum() + size
+}
+
+// Whether a list isn't empty and has no key twice.
+pub spec fn is_fit_to_build<K: Key, V>(entries: [Entry<K, V>]) -> Bool {
+  not entries.is_empty() and every j in 0..entries.size {
+    every i in 0..j { entries[i].key != entries[j].key }
+  }
+}
+
+// Whether two rungs differ only in where they are in the store.
+pub spec fn is_moved<K: Owned, V: Owned, Index: Owned>(
+  a: Rung<K, V, Index>,
+  b: Rung<K, V, Index>,
+) -> Bool {
+  a.size() == b.size() and a.dead == b.dead and identical(a.built, b.built)
 }
 
 pub spec fn differ_only_in_dead<K: Owned, V: Owned, Index: Owned>(

@@ -78,6 +78,19 @@ pub spec fn is_charged(before: Costs, after: Costs, cause: Cause, size: Int) -> 
     and has_grown(before.bulk, after.bulk, cause is :bulk, size)
 }
 
+// The same, for a build of any size.
+pub spec fn is_charged_once(before: Costs, after: Costs, cause: Cause) -> Bool {
+  is_charged(before, after, cause, after.entries_in_all() - before.entries_in_all())
+}
+
+// Whether every other cause's cost is as it was.
+pub spec fn spares_others(before: Costs, after: Costs, cause: Cause) -> Bool {
+  (cause is :buffer or after.buffer_size == before.buffer_size)
+    and (cause is :merge or after.growth == before.growth)
+    and (cause is :too_many_dead or after.max_dead_percent == before.max_dead_percent)
+    and (cause is :bulk or after.bulk == before.bulk)
+}
+
 spec fn has_grown(before: Cost, after: Cost, pays: Bool, size: Int) -> Bool {
   if not pays { return after == before }
   after.builds == before.builds + 1

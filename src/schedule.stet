@@ -38,6 +38,14 @@ pub fn Settings.level(self, size: Size) -> Int {
 
 pub spec fn Settings.level_start(self, level: Int) -> Int { @buffer_size * @growth.power(level) }
 
+pub proof fn levels_grow_with_size(settings: Settings, smaller: Size, larger: Size) {
+  claim if smaller <= larger { settings.level(smaller) <= settings.level(larger) }
+
+  if settings.level(smaller) > settings.level(larger) {
+    power_grows_with_exponent(settings.growth, settings.level(larger) + 1, settings.level(smaller))
+  }
+}
+
 pub fn Settings.has_too_many_dead(self, dead: Size, size: Size) -> Bool {
   dead * 100 > size * @max_dead_percent
 }

@@ -96,22 +96,43 @@ pub fn Store.sweep_between(edit self, start: Size, end: Size) -> Size {
   claim every at in start..end - result { @live[at] }
   claim identical(@entries[end - result..], old @entries[end..])
   claim @live[end - result..] == old @live[end..]
+  claim every at in 0..=start { live_count(@live[at..]) == live_count((old @live)[at..]) }
   claim @has_same_contents(old self)
 
   var live_end = end
   for at in reverse start..end {
+    invariant @live.size == old @live.size
+    invariant at <= live_end <= end
+    invariant live_end == at + live_count((old @live)[at..end])
+    invariant identical(@entries[..at], old @entries[..at]) and @live[..at] == old @live[..at]
+    invariant every i in at..end { @live[i] == (i < live_end) }
+    invariant identical(@entries[end..], old @entries[end..]) and @live[end..] == old @live[end..]
+    invariant @has_same_contents(old self)
+
     if not @live[at] {
       live_end -= 1
       @swap(at, live_end)
     }
   }
 
+  // allow(slow-guard): it only reads a flag for each entry that's dropped.
   @cut(live_end, end)
+  prove live_count(@live[start..live_end]) == live_end - start
+  prove live_count(@live[start..]) == live_count((old @live)[start..])
   end - live_end
 }
 
 fn Store.swap(edit self, a: Size, b: Size) {
   require a < @live.size and b < @live.size
+  claim @live.size == old @live.size
+  claim @live[a] == (old @live)[b] and @live[b] == (old @live)[a]
+  claim every at in 0..@live.size {
+    at == a
+      or at == b
+      or (@live[at] == (old @live)[at] and identical(@entries[at], (old @entries)[at]))
+  }
+
+  claim @has_same_contents(old self)
 
   @entries.swap(a, b)
   @live.swap(a, b)
@@ -119,9 +140,13 @@ fn Store.swap(edit self, a: Size, b: Size) {
   if @live[b] { @positions[@entries[b].key] = b }
 }
 
-// Drops the entries in start..end, which have to be dead.
+// Drops a run of dead entries. The later ones move down.
 fn Store.cut(edit self, start: Size, end: Size) {
   require start <= end <= @live.size
+  require @live[start..end].all(is_live => not is_live)
+  claim identical(@entries, old @entries[..start] + old @entries[end..])
+  claim @live == old @live[..start] + old @live[end..]
+  claim @has_same_contents(old self)
 
   @entries.remove_range(start, end)
   @live.remove_range(start, end)
@@ -130,6 +155,12 @@ fn Store.cut(edit self, start: Size, end: Size) {
   // many have moved.
   if (@entries.size - start) * 16 < @positions.size {
     for at in start..@entries.size {
+      invariant @positions.size == old @positions.size
+      invariant every key: K {
+        @positions.get(key)
+          == moved_down((old @positions).get(key), end, at + end - start, end - start)
+      }
+
       if @live[at] { @positions[@entries[at].key] = at }
     }
   } else {
@@ -137,6 +168,16 @@ fn Store.cut(edit self, start: Size, end: Size) {
       if at >= end { at -= end - start }
     }
   }
+
+  prove every key: K {
+    @positions.get(key) == moved_down((old @positions).get(key), end, old @live.size, end - start)
+  }
+}
+
+// Where a position is, once those in from..to have moved down by `distance`.
+spec fn moved_down(position: Int?, from: Int, to: Int, distance: Int) -> Int? {
+  at = try position
+  if from <= at < to { at - distance } else { at }
 }
 
 pub fn Store.shrink_to_fit(edit self) {
