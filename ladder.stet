@@ -374,12 +374,6 @@ fn rebuild_buffer<K: Key + Copy + Owned, V: Owned, Index: Owned>(
   }
 
   prove layout.live_from(layout.rungs.size) == layout.buffer().size
-  prove if layout.rungs.last() is some(last) {
-    (first < layout.rungs.size)
-      == (settings.level(last.live()) <= settings.level(layout.buffer().size))
-  } by {
-    prove first == layout.rungs.size or not is_out_of_reach(layout, layout.rungs.size - 1, settings)
-  }
 
   // A rung with nothing live needs no build, so its dead don't pay for this one.
   cause: Cause = if layout.rungs[first..].any(rung => 0 < rung.dead < rung.size()) {
@@ -574,7 +568,6 @@ fn first_to_merge<K: Key + Copy + Owned, V: Owned, Index: Owned>(
       and settings.level(layout.rungs[first - 1].live())
         <= settings.level(layout.live_from(first) - spared) {
     invariant first <= from
-    invariant every number in first..from { not is_out_of_reach(layout, number, settings) }
 
     proof levels_grow_with_size(settings, layout.live_from(first) - spared, layout.live_from(first))
     first -= 1

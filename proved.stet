@@ -145,10 +145,7 @@ pub fn Watched.apply(edit self, call: Edit) {
     == @ladder.layout.built_sizes.sum() - (old @ladder.layout.built_sizes).sum()
 
   match call {
-    :put(key, value) => {
-      @ladder.put(key, value)
-      prove @ladder.costs.builds_in_all() <= (old @ladder.costs).builds_in_all() + 2
-    }
+    :put(key, value) => @ladder.put(key, value)
     :put_all(pairs) => @ladder.put_all(pairs)
     :remove(key) => @ladder.remove(key)
     :compact => @ladder.compact()

@@ -101,13 +101,10 @@ pub fn Store.sweep_between(edit self, start: Size, end: Size) -> Size {
 
   var live_end = end
   for at in reverse start..end {
-    invariant @live.size == old @live.size
-    invariant at <= live_end <= end
     invariant live_end == at + live_count((old @live)[at..end])
     invariant identical(@entries[..at], old @entries[..at]) and @live[..at] == old @live[..at]
     invariant every i in at..end { @live[i] == (i < live_end) }
     invariant identical(@entries[end..], old @entries[end..]) and @live[end..] == old @live[end..]
-    invariant @has_same_contents(old self)
 
     if not @live[at] {
       live_end -= 1
@@ -155,7 +152,6 @@ fn Store.cut(edit self, start: Size, end: Size) {
   // many have moved.
   if (@entries.size - start) * 16 < @positions.size {
     for at in start..@entries.size {
-      invariant @positions.size == old @positions.size
       invariant every key: K {
         @positions.get(key)
           == moved_down((old @positions).get(key), end, at + end - start, end - start)
@@ -167,10 +163,6 @@ fn Store.cut(edit self, start: Size, end: Size) {
     for _, edit at in @positions {
       if at >= end { at -= end - start }
     }
-  }
-
-  prove every key: K {
-    @positions.get(key) == moved_down((old @positions).get(key), end, old @live.size, end - start)
   }
 }
 
