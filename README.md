@@ -33,7 +33,7 @@ fn main() {
 }
 ```
 
-**Your query has to check the view before it lets an entry count.** In a search for the best or the first few, check inside the search, or a dead entry can crowd out a live one. If your index can't pass over entries, as one that stores totals can't, set `max_dead_percent` to 0. Each removal or replacement can then rebuild everything, so that only suits data that seldom has them.
+**Your query has to check the view before it lets an entry count.** In a search for the best or the first few, check inside the search, or a dead entry can crowd out a live one. If your index can't pass over entries, as one that stores totals can't, set `max_dead_percent` to 0. Each removal or replacement then rebuilds the rung that held the key, so that suits data whose old keys seldom change.
 
 demo/ does the same for a k-d tree, and compares three choices of settings. Start from demo/fleet.stet, and run it with `stet run demo/main.stet`.
 
@@ -42,7 +42,7 @@ demo/ does the same for a k-d tree, and compares three choices of settings. Star
 |-|-|
 | `Ladder<K, V, Index>.new(build, settings)` | Makes an empty ladder. `build` is a named function, or a call with `_` such as `build(_, options)`. The settings are optional. |
 | `put(key, value)` | Adds a key or replaces its value. Returns true if it's new. |
-| `put_all(pairs)` | Does the same for many, with at most one build. |
+| `put_all(pairs)` | Does the same for many, and only rebuilds after the last. |
 | `remove(key)` | Returns true if the key was there. |
 | `get(key)`, `has(key)`, `size()`, `each(action)` | Read it as you would a Map. |
 | `query(empty, ask, combine)` | Asks each rung and the buffer, and combines the answers. It edits the ladder, only to keep an index of the buffer. |
@@ -77,7 +77,10 @@ total                   533   99,155    4,767        5.07
 
 Changes are cheap on average, but now and then one of them rebuilds everything, as `largest` shows.
 
-**With `max_dead_percent` at 0, removing and replacing aren't cheap on average.** Each one rebuilds the rung that it hits, and takes in the smaller rungs and the buffer. So once you replace a key in the largest rung, its new entry is in that rung too, and each time that you replace it again rebuilds everything. Replacing many keys by one `put_all` costs just one build.
+**With `max_dead_percent` at 0, removing or replacing a key costs a build of the rung that held it.** That rung is rebuilt by itself, and only merged if it would no longer be on a higher level than the next. The other rungs and the buffer keep their indexes.
+- It suits data where the keys that change are recent ones, or the same few again and again, since those are usually in the buffer or a small rung. Replacing one key 1,000 times among 100,000 builds 99,999 entries, once. Putting 100,000 orders, and canceling one in ten soon after, builds 3.6 million.
+- It doesn't suit dropping the oldest keys, or changing keys at random. Most keys are in the largest rungs, so each such change rebuilds much of the ladder. The keys of a large `put_all`, and those from before a `compact`, count as old. Replacing many keys by one `put_all` rebuilds each rung that it hits just once.
+- A `put` may do two builds, one for the key's old rung and one for a full buffer, and a `put_all` may do several. With any other limit, a call does at most one.
 
 bench/main.stet times a million entries (`stet build bench/main.stet -o tmp/bench && tmp/bench`). On one machine, a put took about 0.2 µs of the ladder's own time, and 1.1 µs with the demo's k-d tree. Finding the nearest point took about 5 µs by `query` and 3 µs by `visit`, where a scan took 1,200 µs.
 
@@ -88,16 +91,18 @@ bench/main.stet times a million entries (`stet build bench/main.stet -o tmp/benc
 - The number of rungs is logarithmic. If there are r of them, and r > 1, the first alone stores at least buffer_size × growth^(r − 1) entries.
 - Between calls, no rung has more than `max_dead_percent` of its entries dead, and the buffer has fewer than `buffer_size` entries.
 - Each index that `query` or `visit` hands you is what `build` returned for the very entries in the view that comes with it, at the same positions.
-- A call runs `build` at most once, and never on an empty list or one that has a key twice. `new`, and the calls that only read a ladder, never run it.
+- A call runs `build` at most once, except that with a dead limit of 0 a `put` may run it twice, and a `put_all` more. No call runs it on an empty list or one that has a key twice. `new`, and the calls that only read a ladder, never run it.
 - The report counts each run of `build` once, with the number of entries that it was given, and counts nothing else. Its totals add up, it counts each change, and it has each rung's true size and number of dead.
-- The right setting pays. `put_all` and `compact` charge their own row, and `query` charges `buffer_size`. A `put` or a `remove` charges `max_dead_percent` if it takes a rung past that limit, or else `buffer_size` if it adds a rung, or else `growth`.
+- The right setting pays. `put_all` and `compact` charge their own row, and `query` charges `buffer_size`. A `put` or a `remove` charges `max_dead_percent` if it takes a rung past that limit, or else `buffer_size` if it adds a rung, or else `growth`. With a limit of 0, a `put` that replaces an entry in a rung charges `max_dead_percent` for one build, unless that rung had no other entry. Any other build needs a full buffer, and is charged as if nothing had died.
 - The step that rebuilds after a change does nothing until the buffer is full or a rung has too many dead. It leaves a rung alone, unless that rung or a larger one has too many dead, or the live entries after it have reached its level. That a change rebuilds only by this step is tested.
+- With a dead limit of 0, that step leaves a buffer that isn't full alone, with its index. A rung with nothing dead keeps its index too, unless a larger rung has shrunk to its level or below, or the live entries after it have reached that level.
 
 The proofs are about calls that return, and hold for any settings. They're checked for keys and values of Int, and an index that's a list of entries. Those that watch `build`, or compare an index with its view, use a `build` that copies its list, and the one about combining joins lists. Other types and functions run the same code.
 
 These are only tested:
 - `each`, that rungs are asked largest first, and that a failure of your own function ends the call and reaches you.
-- That a query keeps the buffer's index until the buffer changes, and that rebuilding is cheap on average, which is tried with a `growth` of 2 and dead limits of 20 and 25.
+- That with a dead limit of 0 no call gives an entry to `build` twice or throws away an index that it built, and that every merge was needed.
+- That a query keeps the buffer's index until the buffer changes, and that rebuilding is cheap on average, which is tried with a `growth` of 2 and dead limits of 20 and 25, and with 0 for the two examples above.
 - The rest of the report: its settings, its counts of keys and buffered entries, and its printed form.
 - That `compact` frees spare memory, and that a rebuild frees dead values. test/memory.stet measures those in a built program.
 - Keys and values that own memory, as Text does.

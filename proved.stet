@@ -125,7 +125,7 @@ pub type Edit = put(Int, Int) | put_all(List<(Int, Int)>) | remove(Int) | compac
 
 pub fn Watched.apply(edit self, call: Edit) {
   // A call does at most one build, except that with a dead limit of 0 a put may do two, and a
-  // put_all more.
+  // put_all more. `succeeds` makes these about the count when it returns.
   claim if succeeds and @ladder.settings.max_dead_percent > 0 {
     Built<Int, Int, Listed>.new.calls.size <= 1
   }

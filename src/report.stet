@@ -8,7 +8,7 @@ pub data Cost {
   builds: Int = 0,
   // The sizes of those builds, added up.
   entries: Int = 0,
-  // The size of the largest, which is the longest that one call has had to wait.
+  // The size of the largest of them.
   largest: Int = 0,
 }
 
