@@ -119,7 +119,7 @@ fn rebuild_buffer<K: Key + Copy + Owned, V: Owned, Index: Owned>(
     not is_out_of_reach(before, number, settings)
   }
 
-  claim result.0 is not :bulk
+  claim result.0 is :buffer | :merge | :too_many_dead
   claim if result.0 is not :too_many_dead {
     (result.0 is :buffer) == (layout.rungs.size > before.rungs.size)
   }
@@ -374,7 +374,7 @@ fn rebuild_together<K: Key + Copy + Owned, V: Owned, Index: Owned>(
   }
 
   claim (result.0 is :too_many_dead) == any_too_dead(old layout.rungs, settings)
-  claim result.0 is not :bulk
+  claim result.0 is :buffer | :merge | :too_many_dead
   claim if result.1 > 0 and result.0 is not :too_many_dead {
     (result.0 is :buffer) == (layout.rungs.size > (old layout.rungs).size)
   }

@@ -22,19 +22,21 @@ pub data Costs {
   max_dead_percent: Cost = Cost {},
   // Whatever `put_all` and `compact` built, which is the caller's choice more than a setting's.
   bulk: Cost = Cost {},
+  // Indexing a rung's dead entries, which only a subtracting query does.
+  dead_indexes: Cost = Cost {},
 }
 
-pub type Cause = buffer | merge | too_many_dead | bulk
+pub type Cause = buffer | merge | too_many_dead | bulk | dead_index
 
 pub fn Costs.total(self) -> Cost {
   claim result.builds == @builds_in_all()
   claim result.entries == @entries_in_all()
   claim result.largest == max(
     max(@buffer_size.largest, @growth.largest),
-    max(@max_dead_percent.largest, max(@bulk.largest, 0)),
+    max(max(@max_dead_percent.largest, @bulk.largest), max(@dead_indexes.largest, 0)),
   )
 
-  parts = [@buffer_size, @growth, @max_dead_percent, @bulk]
+  parts = [@buffer_size, @growth, @max_dead_percent, @bulk, @dead_indexes]
   var total = Cost {}
   for part in parts {
     total.builds += part.builds
@@ -46,11 +48,19 @@ pub fn Costs.total(self) -> Cost {
 }
 
 pub spec fn Costs.builds_in_all(self) -> Int {
-  @buffer_size.builds + @growth.builds + @max_dead_percent.builds + @bulk.builds
+  @buffer_size.builds
+    + @growth.builds
+    + @max_dead_percent.builds
+    + @bulk.builds
+    + @dead_indexes.builds
 }
 
 pub spec fn Costs.entries_in_all(self) -> Int {
-  @buffer_size.entries + @growth.entries + @max_dead_percent.entries + @bulk.entries
+  @buffer_size.entries
+    + @growth.entries
+    + @max_dead_percent.entries
+    + @bulk.entries
+    + @dead_indexes.entries
 }
 
 // Counts a build. An index is never built from nothing, so a size of 0 means that there was none.
@@ -63,6 +73,7 @@ pub fn charge(edit costs: Costs, cause: Cause, size: Size) {
     :merge => costs.growth
     :too_many_dead => costs.max_dead_percent
     :bulk => costs.bulk
+    :dead_index => costs.dead_indexes
   }
 
   cost.builds += 1
@@ -76,6 +87,7 @@ pub spec fn is_charged(before: Costs, after: Costs, cause: Cause, size: Int) -> 
     and has_grown(before.growth, after.growth, cause is :merge, size)
     and has_grown(before.max_dead_percent, after.max_dead_percent, cause is :too_many_dead, size)
     and has_grown(before.bulk, after.bulk, cause is :bulk, size)
+    and has_grown(before.dead_indexes, after.dead_indexes, cause is :dead_index, size)
 }
 
 // The same, for a build of any size.
@@ -89,6 +101,7 @@ pub spec fn spares_others(before: Costs, after: Costs, cause: Cause) -> Bool {
     and (cause is :merge or after.growth == before.growth)
     and (cause is :too_many_dead or after.max_dead_percent == before.max_dead_percent)
     and (cause is :bulk or after.bulk == before.bulk)
+    and (cause is :dead_index or after.dead_indexes == before.dead_indexes)
 }
 
 spec fn has_grown(before: Cost, after: Cost, pays: Bool, size: Int) -> Bool {
@@ -114,14 +127,19 @@ pub data Report {
 
 Report is Shown {
   fn text(self) -> Text {
-    rows: List<List<Text>> = [
+    var rows: List<List<Text>> = [
       ["cause", "builds", "entries", "largest", "per change"],
       @row("buffer_size {@settings.buffer_size}", @costs.buffer_size),
       @row("growth {@settings.growth}", @costs.growth),
       @row("max_dead_percent {@settings.max_dead_percent}", @costs.max_dead_percent),
       @row("put_all and compact", @costs.bulk),
-      @row("total", @costs.total()),
     ]
+
+    if @costs.dead_indexes.builds > 0 {
+      rows.push(@row("indexes of the dead", @costs.dead_indexes))
+    }
+
+    rows.push(@row("total", @costs.total()))
 
     rungs = if @rungs.is_empty() { "none" } else { @rungs.map(describe).join(" + ") }
     lines: List<Text> = [

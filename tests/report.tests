@@ -30,6 +30,26 @@ test "each build is charged to the setting that called for it" {
     """
 }
 
+test "indexes of the dead get a row once they have a build, and count in the total" {
+  var ladder = Values.new(values, Settings { buffer_size: 4 })
+  for key in 0..4 { ladder.put(key, key) }
+  var report = ladder.report()
+  expect not "{report}".contains("indexes of the dead")
+  report.costs.dead_indexes = Cost { builds: 2, entries: 6, largest: 5 }
+  expect "{report}" == """
+    4 keys after 4 changes
+    rungs: 4
+    buffer: 0
+    cause                builds  entries  largest  per change
+    buffer_size 4             1        4        4        1.00
+    growth 2                  0        0        0        0.00
+    max_dead_percent 25       0        0        0        0.00
+    put_all and compact       0        0        0        0.00
+    indexes of the dead       2        6        5        1.50
+    total                     3       10        5        2.50
+    """
+}
+
 test "a new ladder has cost nothing, even after a query" {
   var ladder = Values.new(values)
   query(edit ladder)
