@@ -9,7 +9,7 @@ pub module
 import ./src/layout { Layout, Rung, differ_only_in_dead }
 import ./src/rebuilding {
   any_partly_dead, any_too_dead, buffer_payer, counts_each_build, has_one_death_at_most,
-  is_charged_apart, levels_descend, settle,
+  index_all_dead, is_charged_apart, levels_descend, settle,
 }
 import ./src/report { Cause, charge, is_charged_once, spares_others }
 import ./src/schedule
@@ -188,6 +188,40 @@ pub fn Ladder.query<K: Key + Copy + Owned, V: Owned, Index: Owned, Answer: Owned
 
   index = @layout.buffer_index?.index else return answer
   combine(answer, ask(index, @layout.view(@layout.buffer_start(), @layout.store.entries.size)))
+}
+
+// A query for answers that can be subtracted, such as counts and sums, from an index that can't
+// pass over dead entries. `ask` is given an index and the entries that it was built from, and
+// counts them all. `subtract` takes its second answer away from its first.
+//
+// The answers for a rung's dead entries are subtracted from that rung's answer. What's left is
+// combined into `empty`, largest rung first, and then so is the buffer's answer.
+//
+// This edits the ladder only to keep indexes of the buffer and of the dead. Those of the dead are
+// built from copies of their entries.
+pub fn Ladder.subtracting_query<K: Key + Copy + Owned, V: Copy + Owned, Index: Owned, Answer: Owned, E>(
+  edit self,
+  take empty: Answer,
+  ask: fn(Index, [Entry<K, V>]) -> Answer fails E,
+  combine: fn(take Answer, take Answer) -> Answer fails E,
+  subtract: fn(take Answer, take Answer) -> Answer fails E,
+) -> Answer fails E {
+  if @size() == 0 { return empty }
+  index_all_dead(edit @layout, edit @costs, @settings)
+  charge(edit @costs, :buffer, @layout.index_buffer())
+  var answer = empty
+  for rung in @layout.rungs {
+    if rung.live() == 0 { continue }
+    var part = ask(rung.built.index, @layout.store.entries[rung.start..rung.end])
+    for dead in rung.dead_indexes.indexes {
+      part = subtract(part, ask(dead.built.index, rung.dead_indexes.copies[dead.start..dead.end]))
+    }
+
+    answer = combine(answer, part)
+  }
+
+  index = @layout.buffer_index?.index else return answer
+  combine(answer, ask(index, @layout.buffer()))
 }
 
 // Calls `search` with each rung, largest first, and then `scan` with each entry in the buffer. Both

@@ -7,6 +7,8 @@
 // down and keep its index. This module can rebuild, but doesn't decide when to.
 
 import ./built { Builder, Built }
+import ./dead { DeadIndexes }
+import ./schedule { Growth }
 import ./store { Entry, Store, live_count }
 import ./view { View }
 
@@ -16,6 +18,7 @@ pub data Rung<K: Owned, V: Owned, Index: Owned> {
   end: Size,
   dead: Size,
   built: Built<K, V, Index>,
+  dead_indexes: DeadIndexes<K, V, Index> = DeadIndexes.new(),
 } where start < end
 
 pub fn Rung.size(self) -> Size { @end - @start }
@@ -105,7 +108,11 @@ fn record_death<K: Key + Copy + Owned, V: Owned, Index: Owned>(
   at: Size,
 ) {
   match rungs.find_where(rung => at < rung.end) {
-    some(number) => rungs[number].dead += 1
+    some(number) => {
+      edit rung = rungs[number]
+      rung.dead += 1
+      rung.dead_indexes.note_death(at - rung.start)
+    }
     none => store.discard(at)
   }
 }
@@ -121,6 +128,28 @@ pub fn Layout.index_buffer(edit self) -> Size {
   @buffer_index = Built.new(@buffer(), @builder)
   @built_sizes = proof_only(@built_sizes + [@buffer().size])
   @buffer().size
+}
+
+// Brings a rung's indexes of the dead up to date, unless it has nothing live and so won't be asked.
+// Returns how many entries it indexed.
+pub fn Layout.index_dead<K: Key + Copy + Owned, V: Copy + Owned, Index: Owned>(
+  edit self,
+  number: Size,
+  growth: Growth,
+) -> Size {
+  require number < @rungs.size
+
+  edit rung = @rungs[number]
+  if rung.dead == 0 or rung.live() == 0 { return 0 }
+  size = rung.dead_indexes.catch_up(
+    @store.entries[rung.start..rung.end],
+    @store.live[rung.start..rung.end],
+    @builder,
+    growth,
+  )
+
+  @built_sizes = proof_only(@built_sizes + [size])
+  size
 }
 
 // The size of the rung that `rebuild_from(first)` would make.

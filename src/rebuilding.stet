@@ -406,6 +406,17 @@ fn rebuild_together<K: Key + Copy + Owned, V: Owned, Index: Owned>(
   (cause, layout.rebuild_from(first))
 }
 
+// Does the builds that a subtracting query needs, apart from the buffer's.
+pub fn index_all_dead<K: Key + Copy + Owned, V: Copy + Owned, Index: Owned>(
+  edit layout: Layout<K, V, Index>,
+  edit costs: Costs,
+  settings: Settings,
+) {
+  for number in 0..layout.rungs.size {
+    charge(edit costs, :dead_index, layout.index_dead(number, settings.growth))
+  }
+}
+
 pub spec fn levels_descend<K: Owned, V: Owned, Index: Owned>(
   rungs: [Rung<K, V, Index>],
   settings: Settings,
