@@ -9,7 +9,14 @@ fn copy_entries<T: Copy + Owned>(entries: [Entry<T, T>]) -> List<Entry<T, T>> { 
 
 // With few keys, steps often name the same one.
 type FewKeys = Int where 0 <= it < 12
-type Step = put(FewKeys, Int) | remove(FewKeys) | put_all(List<(FewKeys, Int)>) | compact | query
+
+type Step =
+  | put(FewKeys, Int)
+  | remove(FewKeys)
+  | put_all(List<(FewKeys, Int)>)
+  | compact
+  | query
+  | subtracting_query
 
 // Steps give keys and values as numbers, which `item` turns into the type that's being tested.
 type Pair<T: Key + Copy + Owned> { ladder: Copies<T>, item: fn(Int) -> T, model: Map<T, T> = Map() }
@@ -42,6 +49,41 @@ fn Pair.remove(edit self, key: Int) {
 fn Pair.query(edit self) {
   seen = @ladder.query([], live_entries, (a, b) => a + b)
   @expect_once_each(seen)
+}
+
+// The entries that have been added and not subtracted, and how many went in each subtraction.
+type Tally<T: Key + Copy + Owned> { entries: List<Entry<T, T>>, subtracted: List<Size> = [] }
+
+fn Pair.subtracting_query(edit self) {
+  growth = @ladder.settings.growth
+  seen = @ladder.subtracting_query(
+    Tally<T> { entries: [] },
+    (index, entries) => {
+      expect index == entries and not index.is_empty()
+      expect Set.of(index.map(entry => entry.key)).size == index.size
+      Tally { entries }
+    },
+    (so_far, rung) => {
+      expect not rung.entries.is_empty()
+
+      // For d dead entries, there are at most 2 + log d indexes.
+      expect growth.pow(max(rung.subtracted.size - 2, 0)) <= max(rung.subtracted.sum(), 1)
+      Tally { entries: so_far.entries + rung.entries }
+    },
+    take_away,
+  )
+
+  @expect_once_each(seen.entries)
+}
+
+fn take_away<T: Key + Copy + Owned>(take from: Tally<T>, take dead: Tally<T>) -> Tally<T> {
+  for entry in dead.entries {
+    expect from.entries.has(entry)
+    from.entries.retain(other => other != entry)
+  }
+
+  from.subtracted.push(dead.entries.size)
+  from
 }
 
 fn Pair.check(self, key_count: Size) {
@@ -111,6 +153,7 @@ fn Pair.follow(edit self, steps: [Step]) {
       :put_all(pairs) => @put_all(pairs.map(((key, value)) => (Int(key), value)))
       :compact => @ladder.compact()
       :query => @query()
+      :subtracting_query => @subtracting_query()
     }
 
     @check(12)
@@ -125,7 +168,7 @@ test "a ladder agrees with a Map, whatever its settings" (settings: Settings, st
 
 // Generated lists of steps are too short to make a tall ladder.
 fn Pair.grow_churn_and_shrink(edit self) {
-  var rng = random.new(1)
+  var rng = random.new(1), subtractions = random.new(7)
   for chance_of_put in [0.95, 0.5, 0.05] {
     for value in 0..400 {
       key = rng.below(150)
@@ -136,6 +179,7 @@ fn Pair.grow_churn_and_shrink(edit self) {
 
       if rng.chance(0.005) { @ladder.compact() }
       if rng.chance(0.5) { @query() }
+      if subtractions.chance(0.3) { @subtracting_query() }
       @check(150)
     }
   }

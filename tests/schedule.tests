@@ -3,7 +3,7 @@
 import ladder { Cost, Costs, Entry, Ladder, Report, RungReport, Settings }
 import random
 
-type ModelRung { size: Size, live: List<Int> }
+type ModelRung { size: Size, live: List<Int>, dead_index_sizes: List<Size> = [] }
 
 type Model {
   settings: Settings,
@@ -23,8 +23,10 @@ fn add_build(edit cost: Cost, size: Size) {
   }
 }
 
-fn Model.level(self, size: Size) -> Int {
-  var level = 0, next_start = i128(@settings.buffer_size) * @settings.growth
+fn Model.level(self, size: Size) -> Int { @level_from(@settings.buffer_size, size) }
+
+fn Model.level_from(self, smallest: Int, size: Size) -> Int {
+  var level = 0, next_start = i128(smallest) * @settings.growth
   while next_start <= size {
     level += 1
     next_start *= @settings.growth
@@ -130,6 +132,27 @@ fn Model.settle_and_charge(edit self) {
   }
 }
 
+fn Model.index_buffer(edit self) {
+  if not @is_buffer_indexed { add_build(edit @costs.buffer_size, @buffer.size) }
+  @is_buffer_indexed = true
+}
+
+fn Model.index_dead(edit self) {
+  for number in 0..@rungs.size {
+    var sizes = copy @rungs[number].dead_index_sizes
+    live = @rungs[number].live.size
+    var size = @rungs[number].size - live - sizes.sum()
+    if live == 0 or size == 0 { continue }
+    while sizes.last() is some(last) and @level_from(1, size) >= @level_from(1, last) {
+      size += last
+      _ = sizes.pop()
+    }
+
+    @rungs[number].dead_index_sizes = sizes + [size]
+    add_build(edit @costs.dead_indexes, size)
+  }
+}
+
 fn Model.report(self) -> Report {
   Report {
     settings: @settings,
@@ -142,7 +165,14 @@ fn Model.report(self) -> Report {
 }
 
 type SomeKey = Int where 0 <= it < 150
-type Step = put(SomeKey) | remove(SomeKey) | put_all(List<SomeKey>) | compact | query
+
+type Step =
+  | put(SomeKey)
+  | remove(SomeKey)
+  | put_all(List<SomeKey>)
+  | compact
+  | query
+  | subtracting_query
 
 fn Model.follow(edit self, step: Step) {
   match step {
@@ -171,9 +201,10 @@ fn Model.follow(edit self, step: Step) {
       @buffer = []
       add_build(edit @costs.bulk, keys.size)
     }
-    :query => if not @is_buffer_indexed {
-      @is_buffer_indexed = true
-      add_build(edit @costs.buffer_size, @buffer.size)
+    :query => @index_buffer()
+    :subtracting_query => {
+      @index_buffer()
+      @index_dead()
     }
   }
 }
@@ -189,6 +220,7 @@ fn expect_same_reports(settings: Settings, steps: [Step]) {
       :put_all(keys) => ladder.put_all(keys.map(key => (Int(key), 0)))
       :compact => ladder.compact()
       :query => _ = ladder.query(0, (size, _) => size, max)
+      :subtracting_query => _ = ladder.subtracting_query(0, (size, _) => size, max, max)
     }
 
     model.follow(step)
@@ -216,9 +248,12 @@ test "the report is the model's as a ladder grows, churns and shrinks" {
     max_dead_percent: each(0, 25, 50, 90, 100),
   }
 
-  var rng = random.new(5), steps = List<Step>()
+  var rng = random.new(5), subtractions = random.new(8), steps = List<Step>()
   for chance_of_put in [0.95, 0.5, 0.05] {
-    for _ in 0..500 { steps.push(random_step(edit rng, chance_of_put)) }
+    for _ in 0..500 {
+      steps.push(random_step(edit rng, chance_of_put))
+      if subtractions.chance(0.25) { steps.push(:subtracting_query) }
+    }
   }
 
   expect_same_reports(settings, steps)
