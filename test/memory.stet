@@ -40,6 +40,49 @@ fn check_at_most(what: Str, held: Int, limit: Int) {
   if held > limit { panic("{what} holds {held} bytes, where {limit} should do") }
 }
 
+// Asks after each death, so that the dead end up in several indexes.
+fn remove_and_subtract(edit names: Names, first: Int, last: Int) {
+  for key in first..=last {
+    names.remove(key)
+    _ = names.subtracting_query(0, (keys, _) => keys.size, (a, b) => a + b, (a, b) => a - b)
+  }
+
+  if names.report().costs.dead_indexes.builds == 0 { panic("the dead weren't indexed") }
+}
+
+// Makes one rung of a few small values, followed by ten large ones.
+fn put_ten_large(edit names: Names) {
+  names.put_all(
+    List.filled_by(few + 10, key => (key, "x".repeat(if key < few { 40 } else { many })))
+  )
+}
+
+// Each way to be rid of a rung has to free its copies of dead values. One would pass the limit.
+fn check_copies_are_freed(limit: Int) {
+  held = bytes_held(Settings { max_dead_percent: 15 }, (edit names) => {
+    put_ten_large(edit names)
+    remove_and_subtract(edit names, few, few + 9)
+  })
+
+  check_at_most("a ladder that was rebuilt for its dead", held, limit)
+
+  merged = bytes_held(Settings { max_dead_percent: 100 }, (edit names) => {
+    put_ten_large(edit names)
+    remove_and_subtract(edit names, few, few + 9)
+    put_keys(edit names, few)
+  })
+
+  check_at_most("a ladder whose rung was merged", merged, limit)
+
+  compacted = bytes_held(Settings {}, (edit names) => {
+    put_ten_large(edit names)
+    remove_and_subtract(edit names, few, few + 9)
+    names.compact()
+  })
+
+  check_at_most("a ladder that was compacted after subtracting", compacted, limit)
+}
+
 fn check_memory() {
   // The smallest thing that compact could forget is a list with a byte for each of the many keys.
   limit = many / 4 + bytes_held(Settings {}, (edit names) => put_keys(edit names, few))
@@ -72,6 +115,7 @@ fn check_memory() {
   })
 
   check_at_most("a ladder whose large values were replaced", replaced, limit)
+  check_copies_are_freed(limit)
 }
 
 fn main() {
