@@ -6,7 +6,9 @@
 
 pub module
 
-import ./src/layout { Layout, Rung, differ_only_in_dead }
+import ./src/layout {
+  Layout, Rung, differ_only_in_dead, differ_only_in_dead_indexes, is_ready_to_subtract,
+}
 import ./src/rebuilding {
   any_partly_dead, any_too_dead, buffer_payer, counts_each_build, has_one_death_at_most,
   index_all_dead, is_charged_apart, levels_descend, settle,
@@ -39,6 +41,7 @@ pub type Ladder<K: Key + Copy + Owned, V: Owned, Index: Owned> {
   internal readonly costs: Costs = Costs {},
 }
   claim @layout.buffer().size < @settings.buffer_size
+  claim @layout.growth == @settings.growth
   claim levels_descend(@layout.rungs, @settings)
   claim every rung in @layout.rungs { rung.dead * 100 <= rung.size() * @settings.max_dead_percent }
 
@@ -52,7 +55,7 @@ pub fn Ladder.new(
   claim result.changes == 0 and result.costs == Costs {}
   claim every key: K { result.get(key) is none }
 
-  Ladder { settings, layout: Layout.new(build) }
+  Ladder { settings, layout: Layout.new(build, settings.growth) }
 }
 
 // The number of keys.
@@ -206,8 +209,25 @@ pub fn Ladder.subtracting_query<K: Key + Copy + Owned, V: Copy + Owned, Index: O
   combine: fn(take Answer, take Answer) -> Answer fails E,
   subtract: fn(take Answer, take Answer) -> Answer fails E,
 ) -> Answer fails E {
+  claim identical(@layout.store, old @layout.store)
+  claim differ_only_in_dead_indexes(@layout.rungs, old @layout.rungs)
+  claim @settings == old @settings and @changes == old @changes
+  claim counts_each_build(old @layout, @layout, old @costs, @costs)
+
+  // Apart from the dead, it only charges for the buffer's index, as `query` does.
+  claim {
+    between = Costs { ..@costs, dead_indexes: (old @costs).dead_indexes }
+    between == old @costs or is_charged_once(old @costs, between, :buffer)
+  }
+
+  claim @costs.dead_indexes.builds <= (old @costs).dead_indexes.builds + @layout.rungs.size
+
+  // It keeps what it builds, even if it fails, so asking again builds nothing.
+  claim has_every_index(self)
+  claim if has_every_index(old self) { @costs == old @costs }
+
   if @size() == 0 { return empty }
-  index_all_dead(edit @layout, edit @costs, @settings)
+  index_all_dead(edit @layout, edit @costs)
   charge(edit @costs, :buffer, @layout.index_buffer())
   var answer = empty
   for rung in @layout.rungs {
@@ -274,6 +294,15 @@ pub fn Ladder.report(self) -> Report {
     changes: @changes,
     costs: @costs,
   }
+}
+
+// Whether a subtracting query would find nothing left to build.
+spec fn has_every_index<K: Key + Copy + Owned, V: Owned, Index: Owned>(
+  ladder: Ladder<K, V, Index>,
+) -> Bool {
+  if ladder.size() == 0 { return true }
+  (ladder.layout.buffer().is_empty() or ladder.layout.buffer_index is not none)
+    and every rung in ladder.layout.rungs { is_ready_to_subtract(rung) }
 }
 
 // Whether a call has either charged nothing, or charged one build to this cause and no other.

@@ -1,8 +1,7 @@
 // Laws about what a user's own functions see. This file is only here for its proofs, and the
 // package's users can't import it.
 import ./ladder { Entry, Ladder, Settings, View }
-import ./src/built { Builder, Built }
-import ./src/layout { is_fit_to_build }
+import ./src/built { Builder, Built, is_fit_to_build }
 
 // The index's type is a list of entries, so that it can show what it was built from.
 type Listed = List<Entry<Int, Int>>
@@ -121,18 +120,32 @@ pub fn Watched.new(settings: Settings) -> Watched {
 }
 
 // Each call that can edit a ladder.
-pub type Edit = put(Int, Int) | put_all(List<(Int, Int)>) | remove(Int) | compact | query
+pub type Edit =
+  | put(Int, Int)
+  | put_all(List<(Int, Int)>)
+  | remove(Int)
+  | compact
+  | query
+  | subtracting_query
 
 pub fn Watched.apply(edit self, call: Edit) {
   // A call does at most one build, except that with a dead limit of 0 a put may do two, and a
-  // put_all more. `succeeds` makes these about the count when it returns.
-  claim if succeeds and @ladder.settings.max_dead_percent > 0 {
+  // put_all more. A subtracting query may do one for each rung, and one for the buffer. `succeeds`
+  // makes these about the count when it returns.
+  claim if succeeds and @ladder.settings.max_dead_percent > 0 and call is not :subtracting_query {
     Built<Int, Int, Listed>.new.calls.size <= 1
   }
 
-  claim if succeeds and call is not :put_all(_) {
+  claim if succeeds and call is not :put_all(_) and call is not :subtracting_query {
     Built<Int, Int, Listed>.new.calls.size <= 1 + Int(call is :put(_, _))
   }
+
+  claim if succeeds and call is :subtracting_query {
+    Built<Int, Int, Listed>.new.calls.size <= @ladder.layout.rungs.size + 1
+  }
+
+  // No other call builds an index of the dead.
+  claim call is :subtracting_query or @ladder.costs.dead_indexes == (old @ladder.costs).dead_indexes
 
   // Each build is of a list that isn't empty and has no key twice.
   claim before Built<Int, Int, Listed>.new(entries, _) { is_fit_to_build(entries) }
@@ -150,6 +163,7 @@ pub fn Watched.apply(edit self, call: Edit) {
     :remove(key) => @ladder.remove(key)
     :compact => @ladder.compact()
     :query => _ = @ladder.query(0, (_, _) => 0, max)
+    :subtracting_query => _ = @ladder.subtracting_query(0, (_, _) => 0, max, max)
   }
 }
 
@@ -179,6 +193,21 @@ pub fn Watched.visit(self) -> Bool {
     (edit so_far, index, view) => so_far = so_far and matches(index, view),
     (edit _, _) => {},
   )
+
+  all_match
+}
+
+// The same goes for a subtracting query, whose indexes of the dead come with their own entries.
+pub fn Watched.subtracting_query(edit self) -> Bool {
+  claim result
+
+  var all_match = true
+  _ = @ladder.subtracting_query(0, (index, entries) => {
+    invariant all_match
+
+    all_match = all_match and index == entries
+    0
+  }, max, max)
 
   all_match
 }

@@ -28,3 +28,10 @@ pub spec fn Builder.has_made(self, built: Built<K, V, Index>) -> Bool {
     identical(index, built.index)
   }
 }
+
+// Whether a list isn't empty and has no key twice.
+pub spec fn is_fit_to_build<K: Key, V>(entries: [Entry<K, V>]) -> Bool {
+  not entries.is_empty() and every j in 0..entries.size {
+    every i in 0..j { entries[i].key != entries[j].key }
+  }
+}

@@ -6,7 +6,7 @@
 // An entry never comes back to life, so these lists only grow. The indexes make a small ladder of
 // their own, with at most one on each level, and merging two moves nothing.
 
-import ./built { Builder, Built }
+import ./built { Builder, Built, is_fit_to_build }
 import ./schedule { Growth, Settings }
 import ./store { Entry }
 
@@ -28,32 +28,65 @@ pub type DeadIndexes<K: Owned, V: Owned, Index: Owned> {
   // The largest is first.
   pub readonly indexes: List<DeadIndex<K, V, Index>> = [],
 }
+  claim @copies.size <= @positions.size
+  // The indexes cover the copies, with no gap and no overlap, and none is out of date.
+  claim @copies.size == end_of(@indexes, @indexes.size)
+  claim every number, index in @indexes {
+    index.start == end_of(@indexes, number) and index.end <= @copies.size
+  }
+  claim every index in @indexes {
+    identical(index.built.source, @copies[index.start..index.end])
+  }
 
 pub fn DeadIndexes.new() -> DeadIndexes<K, V, Index> { DeadIndexes {} }
 
 pub fn DeadIndexes.note_death(edit self, position: Size) {
+  claim @has_noted(old self, position)
+
   if not @positions.is_empty() { @positions.push(position) }
 }
 
-// Indexes every dead entry that has no index yet, in one build. It's given the rung's entries, of
-// which at least one is dead. Returns how many entries it indexed.
-pub fn DeadIndexes.catch_up<K: Copy + Owned, V: Copy + Owned, Index: Owned>(
+// Indexes every dead entry that has no index yet, in one build. It's given the rung's entries, and
+// which of them are live. Returns how many entries it indexed.
+pub fn DeadIndexes.catch_up<K: Key + Copy + Owned, V: Copy + Owned, Index: Owned>(
   edit self,
   entries: [Entry<K, V>],
   live: [Bool],
   builder: Builder<K, V, Index>,
   growth: Growth,
 ) -> Size {
+  spec was_true = (old self).is_true_to(entries, live, builder, growth)
+  claim if was_true { @is_true_to(entries, live, builder, growth) }
+  claim live.all(is_live => is_live) or @has_caught_up()
+  claim if (old self).has_caught_up() { result == 0 }
+  claim Built<K, V, Index>.new.calls.size == Int(result > 0)
+  claim every Built<K, V, Index>.new(given, _) returned _ { given.size == result }
+  claim before Built<K, V, Index>.new(given, _) {
+    if was_true { is_fit_to_build(given) }
+  }
+
   // This search happens once in a rung's life, and costs less than the rung's own build did.
   if @positions.is_empty() { @positions = dead_positions(live) }
   if @copies.size == @positions.size { return 0 }
 
   var start = @copies.size
-  for position in @positions[start..] { @copies.push(entries[position]) }
+  for done, position in @positions[start..] {
+    invariant @copies.size == start + done and identical(@copies[..start], old @copies)
+    invariant every i in start..@copies.size {
+      @positions[i] < entries.size and identical(@copies[i], entries[@positions[i]])
+    }
+
+    @copies.push(entries[position])
+  }
+
   end = @copies.size
 
   // The new index absorbs each one that isn't on a higher level. Those are freed before it's built.
   while @indexes.last() is some(last) and level(last.size(), growth) <= level(end - start, growth) {
+    invariant @indexes.size <= (old @indexes).size
+      and identical(@indexes, (old @indexes)[..@indexes.size])
+    invariant start == end_of(@indexes, @indexes.size) and start <= (old @copies).size
+
     start = last.start
     _ = @indexes.pop()
   }
@@ -63,8 +96,12 @@ pub fn DeadIndexes.catch_up<K: Copy + Owned, V: Copy + Owned, Index: Owned>(
 }
 
 fn dead_positions(live: [Bool]) -> List<Size> {
+  claim lists_the_dead(result, live)
+
   var positions = List<Size>()
   for position, is_live in live {
+    invariant lists_the_dead(positions, live[..position])
+
     if not is_live { positions.push(position) }
   }
 
@@ -73,3 +110,67 @@ fn dead_positions(live: [Bool]) -> List<Size> {
 
 // The dead have no buffer, so level n begins at growth^n entries.
 fn level(size: Size, growth: Growth) -> Int { Settings { buffer_size: 1, growth }.level(size) }
+
+// Where the first `count` indexes end.
+pub spec fn end_of<K: Owned, V: Owned, Index: Owned>(
+  indexes: [DeadIndex<K, V, Index>],
+  count: Int,
+) -> Int {
+  if 0 < count <= indexes.size { indexes[count - 1].end } else { 0 }
+}
+
+pub spec fn DeadIndexes.has_caught_up(self) -> Bool { 0 < @copies.size == @positions.size }
+
+// Whether all of this is right for a rung with these entries and flags, which has no key twice.
+pub spec fn DeadIndexes.is_true_to<K: Key + Owned, V: Owned, Index: Owned>(
+  self,
+  entries: [Entry<K, V>],
+  live: [Bool],
+  builder: Builder<K, V, Index>,
+  growth: Growth,
+) -> Bool {
+  opaque
+  if not is_fit_to_build(entries) { return false }
+  if @positions.is_empty() { return true }
+  lists_the_dead(@positions, live)
+    and (every i, entry in @copies {
+      @positions[i] < entries.size and identical(entry, entries[@positions[i]])
+    })
+    and (every index in @indexes { builder.has_made(index.built) })
+    and every i in 1..@indexes.size {
+      level(@indexes[i - 1].size(), growth) > level(@indexes[i].size(), growth)
+    }
+}
+
+pub spec fn DeadIndexes.has_noted(self, before: DeadIndexes<K, V, Index>, position: Int) -> Bool {
+  identical(@copies, before.copies)
+    and identical(@indexes, before.indexes)
+    and if before.positions.is_empty() {
+      @positions.is_empty()
+    } else {
+      @positions == before.positions + [position]
+    }
+}
+
+pub proof fn noting_a_death_keeps_it_true<K: Key + Owned, V: Owned, Index: Owned>(
+  before: DeadIndexes<K, V, Index>,
+  after: DeadIndexes<K, V, Index>,
+  entries: [Entry<K, V>],
+  live: [Bool],
+  position: Int,
+  builder: Builder<K, V, Index>,
+  growth: Growth,
+) {
+  require before.is_true_to(entries, live, builder, growth)
+  require 0 <= position < live.size and live[position] and after.has_noted(before, position)
+  claim after.is_true_to(entries, live.with_item_at(position, false), builder, growth)
+}
+
+// Whether a list has the position of each dead entry once, and nothing else.
+spec fn lists_the_dead(positions: [Size], live: [Bool]) -> Bool {
+  (every position in positions { position < live.size and not live[position] })
+    and (every position in 0..live.size { live[position] or positions.has(position) })
+    and every j in 0..positions.size {
+      every i in 0..j { positions[i] != positions[j] }
+    }
+}

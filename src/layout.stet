@@ -6,8 +6,8 @@
 // gaps of dead ones. An index's positions count from its rung's start, so a whole rung can move
 // down and keep its index. This module can rebuild, but doesn't decide when to.
 
-import ./built { Builder, Built }
-import ./dead { DeadIndexes }
+import ./built { Builder, Built, is_fit_to_build }
+import ./dead { DeadIndexes, noting_a_death_keeps_it_true }
 import ./schedule { Growth }
 import ./store { Entry, Store, live_count }
 import ./view { View }
@@ -26,6 +26,8 @@ pub fn Rung.live(self) -> Int { @size() - @dead }
 
 pub type Layout<K: Key + Copy + Owned, V: Owned, Index: Owned> {
   pub readonly builder: Builder<K, V, Index>,
+  // This is for each rung's indexes of the dead.
+  pub readonly growth: Growth,
   pub readonly store: Store<K, V>,
   pub readonly rungs: List<Rung<K, V, Index>>,
   // This is only built on demand, so a run of changes with no query doesn't pay for it.
@@ -54,9 +56,11 @@ pub type Layout<K: Key + Copy + Owned, V: Owned, Index: Owned> {
   // Each is what `build` returned for those entries.
   claim every rung in @rungs { @builder.has_made(rung.built) }
   claim if @buffer_index is some(built) { @builder.has_made(built) }
+  // No rung has a key twice, even among its dead, and its indexes of the dead are true to it.
+  claim every rung in @rungs { knows_its_dead(rung, @store.live, @builder, @growth) }
 
-pub fn Layout.new(take build: fn([Entry<K, V>]) -> Index) -> Layout<K, V, Index> {
-  Layout { builder: Builder.new(build), store: Store.new(), rungs: [] }
+pub fn Layout.new(take build: fn([Entry<K, V>]) -> Index, growth: Growth) -> Layout<K, V, Index> {
+  Layout { builder: Builder.new(build), growth, store: Store.new(), rungs: [] }
 }
 
 pub fn Layout.buffer_start(self) -> Size { start_of(@rungs, @rungs.size) }
@@ -81,6 +85,7 @@ pub fn Layout.put(edit self, take key: K, take value: V) -> Bool {
   @buffer_index = none
   replaced = @store.put(key, value) else return true
   record_death(edit @store, edit @rungs, replaced)
+  proof a_death_is_known(old self, @rungs, @store.live, replaced)
   false
 }
 
@@ -97,6 +102,7 @@ pub fn Layout.remove(edit self, key: K) -> Bool {
   removed = @store.hide(key) else return false
   if removed >= start_of(@rungs, @rungs.size) { @buffer_index = none }
   record_death(edit @store, edit @rungs, removed)
+  proof a_death_is_known(old self, @rungs, @store.live, removed)
   true
 }
 
@@ -121,6 +127,7 @@ fn record_death<K: Key + Copy + Owned, V: Owned, Index: Owned>(
 pub fn Layout.index_buffer(edit self) -> Size {
   claim @buffer().is_empty() or @buffer_index is not none
   claim identical(@store, old @store) and identical(@rungs, old @rungs)
+  claim if old @buffer_index is not none or @buffer().is_empty() { result == 0 }
   claim built_once(old self, self, result)
   claim before Built<K, V, Index>.new(entries, _) { is_fit_to_build(entries) }
 
@@ -135,20 +142,37 @@ pub fn Layout.index_buffer(edit self) -> Size {
 pub fn Layout.index_dead<K: Key + Copy + Owned, V: Copy + Owned, Index: Owned>(
   edit self,
   number: Size,
-  growth: Growth,
 ) -> Size {
   require number < @rungs.size
+  claim identical(@store, old @store) and identical(@buffer_index, old @buffer_index)
+  claim differ_only_in_dead_indexes(@rungs, old @rungs)
+  claim every n, rung in @rungs {
+    if n == number or is_ready_to_subtract((old @rungs)[n]) { is_ready_to_subtract(rung) }
+  }
+
+  claim if is_ready_to_subtract((old @rungs)[number]) { result == 0 }
+  claim built_once(old self, self, result)
+  claim before Built<K, V, Index>.new(entries, _) { is_fit_to_build(entries) }
 
   edit rung = @rungs[number]
   if rung.dead == 0 or rung.live() == 0 { return 0 }
+  prove rung.dead_indexes.is_true_to(
+    @store.entries[rung.start..rung.end],
+    @store.live[rung.start..rung.end],
+    @builder,
+    @growth,
+  )
   size = rung.dead_indexes.catch_up(
     @store.entries[rung.start..rung.end],
     @store.live[rung.start..rung.end],
     @builder,
-    growth,
+    @growth,
   )
 
-  @built_sizes = proof_only(@built_sizes + [size])
+  prove identical(rung.built.source, @store.entries[rung.start..rung.end])
+  prove knows_its_dead(rung, @store.live, @builder, @growth)
+  prove rung.dead_indexes.has_caught_up()
+  if size > 0 { @built_sizes = proof_only(@built_sizes + [size]) }
   size
 }
 
@@ -191,6 +215,7 @@ pub fn Layout.rebuild_from(edit self, first: Size) -> ignorable Size {
   if start < end {
     built = Built.new(@store.entries[start..end], @builder)
     @rungs.push(Rung { start, end, dead: 0, built })
+    proof a_new_rung_knows_its_dead(@rungs[first], @store, @builder, @growth)
     @built_sizes = proof_only(@built_sizes + [end - start])
   }
 
@@ -234,10 +259,20 @@ pub fn Layout.rebuild_between(edit self, first: Size, end: Size) -> ignorable Si
     rung.size() - rung.dead == live_count(@store.live[rung.start..rung.end])
   }
 
+  prove every number, rung in @rungs { knows_its_dead(rung, @store.live, @builder, @growth) } by {
+    was = (old @rungs)[if number < first { number } else { number + end - first }]
+    a_moved_rung_knows_its_dead(was, old @store.live, rung, @store.live, @builder, @growth)
+  }
+
+  prove every rung in @rungs {
+    identical(rung.built.source, @store.entries[rung.start..rung.end])
+  }
+
   new_end = old_end - dropped
   if start < new_end {
     built = Built.new(@store.entries[start..new_end], @builder)
     @rungs.insert(first, Rung { start, end: new_end, dead: 0, built })
+    proof a_new_rung_knows_its_dead(@rungs[first], @store, @builder, @growth)
     @built_sizes = proof_only(@built_sizes + [new_end - start])
   }
 
@@ -275,16 +310,10 @@ pub spec fn built_once<K: Key + Copy + Owned, V: Owned, Index: Owned>(
   size: Int,
 ) -> Bool {
   identical(after.builder, before.builder)
+    and after.growth == before.growth
     and Built<K, V, Index>.new.calls.size == Int(size > 0)
     and (every Built<K, V, Index>.new(entries, _) returned _ { entries.size == size })
     and after.built_sizes.sum() == before.built_sizes.sum() + size
-}
-
-// Whether a list isn't empty and has no key twice.
-pub spec fn is_fit_to_build<K: Key, V>(entries: [Entry<K, V>]) -> Bool {
-  not entries.is_empty() and every j in 0..entries.size {
-    every i in 0..j { entries[i].key != entries[j].key }
-  }
 }
 
 // Whether two rungs differ only in where they are in the store.
@@ -292,7 +321,10 @@ pub spec fn is_moved<K: Owned, V: Owned, Index: Owned>(
   a: Rung<K, V, Index>,
   b: Rung<K, V, Index>,
 ) -> Bool {
-  a.size() == b.size() and a.dead == b.dead and identical(a.built, b.built)
+  a.size() == b.size()
+    and a.dead == b.dead
+    and identical(a.built, b.built)
+    and identical(a.dead_indexes, b.dead_indexes)
 }
 
 pub spec fn differ_only_in_dead<K: Owned, V: Owned, Index: Owned>(
@@ -301,5 +333,101 @@ pub spec fn differ_only_in_dead<K: Owned, V: Owned, Index: Owned>(
 ) -> Bool {
   a.size == b.size and every i in 0..a.size {
     a[i].start == b[i].start and a[i].end == b[i].end and identical(a[i].built, b[i].built)
+  }
+}
+
+pub spec fn differ_only_in_dead_indexes<K: Owned, V: Owned, Index: Owned>(
+  a: [Rung<K, V, Index>],
+  b: [Rung<K, V, Index>],
+) -> Bool {
+  differ_only_in_dead(a, b) and every i in 0..a.size { a[i].dead == b[i].dead }
+}
+
+// Whether each of a rung's dead entries has been indexed, or else the rung won't be asked.
+pub spec fn is_ready_to_subtract<K: Owned, V: Owned, Index: Owned>(
+  rung: Rung<K, V, Index>,
+) -> Bool {
+  opaque
+  rung.dead == 0 or rung.live() == 0 or rung.dead_indexes.has_caught_up()
+}
+
+pub spec fn knows_its_dead<K: Key + Owned, V: Owned, Index: Owned>(
+  rung: Rung<K, V, Index>,
+  live: [Bool],
+  builder: Builder<K, V, Index>,
+  growth: Growth,
+) -> Bool {
+  opaque
+  rung.end <= live.size
+    and rung.dead_indexes.is_true_to(rung.built.source, live[rung.start..rung.end], builder, growth)
+}
+
+proof fn a_new_rung_knows_its_dead<K: Key + Copy + Owned, V: Owned, Index: Owned>(
+  rung: Rung<K, V, Index>,
+  store: Store<K, V>,
+  builder: Builder<K, V, Index>,
+  growth: Growth,
+) {
+  require rung.end <= store.live.size and rung.dead_indexes.positions.is_empty()
+  require identical(rung.built.source, store.entries[rung.start..rung.end])
+  require every at in rung.start..rung.end { store.live[at] }
+  claim knows_its_dead(rung, store.live, builder, growth)
+
+  prove is_fit_to_build(store.entries[rung.start..rung.end])
+}
+
+proof fn a_moved_rung_knows_its_dead<K: Key + Owned, V: Owned, Index: Owned>(
+  was: Rung<K, V, Index>,
+  was_live: [Bool],
+  rung: Rung<K, V, Index>,
+  live: [Bool],
+  builder: Builder<K, V, Index>,
+  growth: Growth,
+) {
+  require was.end <= was_live.size and knows_its_dead(was, was_live, builder, growth)
+  require is_moved(rung, was) and rung.end <= live.size
+  require live[rung.start..rung.end] == was_live[was.start..was.end]
+  claim knows_its_dead(rung, live, builder, growth)
+}
+
+// Each rung still knows its dead, once the one that held the entry at `at` has noted its death.
+proof fn a_death_is_known<K: Key + Copy + Owned, V: Owned, Index: Owned>(
+  before: Layout<K, V, Index>,
+  rungs: [Rung<K, V, Index>],
+  live: [Bool],
+  at: Int,
+) {
+  require 0 <= at < before.store.live.size and before.store.live[at]
+  require differ_only_in_dead(rungs, before.rungs) and before.buffer_start() <= live.size
+  require every i in 0..before.buffer_start() { live[i] == (before.store.live[i] and i != at) }
+  require every number, rung in rungs {
+    was = before.rungs[number].dead_indexes
+    if rung.start <= at < rung.end {
+      rung.dead_indexes.has_noted(was, at - rung.start)
+    } else {
+      identical(rung.dead_indexes, was)
+    }
+  }
+
+  claim every number, rung in rungs {
+    knows_its_dead(rung, live, before.builder, before.growth)
+  } by {
+    was_live = before.store.live[rung.start..rung.end]
+    prove rung.end <= before.buffer_start()
+    prove knows_its_dead(before.rungs[number], before.store.live, before.builder, before.growth)
+    if rung.start <= at < rung.end {
+      prove live[rung.start..rung.end] == was_live.with_item_at(at - rung.start, false)
+      noting_a_death_keeps_it_true(
+        before.rungs[number].dead_indexes,
+        rung.dead_indexes,
+        rung.built.source,
+        was_live,
+        at - rung.start,
+        before.builder,
+        before.growth,
+      )
+    } else {
+      prove live[rung.start..rung.end] == was_live
+    }
   }
 }

@@ -5,7 +5,7 @@ fn spell(entries: [Entry<Char, Int>]) -> Text { entries.map(entry => "{entry.key
 
 // Makes a rung of each word, and leaves the letters of `buffer` in the buffer.
 fn layout_of(words: [Str], buffer: Str) -> Letters {
-  var layout = Letters.new(spell)
+  var layout = Letters.new(spell, growth: 2)
   for word in words {
     for letter in word.chars { _ = layout.put(letter, 0) }
     layout.rebuild_from(layout.rungs.size)

@@ -1,7 +1,9 @@
 // Decides what to rebuild after a change, and which setting pays.
 
 import ./built { Built }
-import ./layout { Layout, Rung, built_once, is_moved }
+import ./layout {
+  Layout, Rung, built_once, differ_only_in_dead_indexes, is_moved, is_ready_to_subtract,
+}
 import ./report { Cause, Costs, charge, is_charged_once, spares_others }
 import ./schedule { Settings, levels_grow_with_size }
 
@@ -410,10 +412,33 @@ fn rebuild_together<K: Key + Copy + Owned, V: Owned, Index: Owned>(
 pub fn index_all_dead<K: Key + Copy + Owned, V: Copy + Owned, Index: Owned>(
   edit layout: Layout<K, V, Index>,
   edit costs: Costs,
-  settings: Settings,
 ) {
+  spec before = old layout
+  claim identical(layout.store, before.store)
+    and identical(layout.buffer_index, before.buffer_index)
+  claim differ_only_in_dead_indexes(layout.rungs, before.rungs)
+  claim every rung in layout.rungs { is_ready_to_subtract(rung) }
+  claim if every rung in before.rungs { is_ready_to_subtract(rung) } { costs == old costs }
+  claim counts_each_build(before, layout, old costs, costs)
+  claim spares_others(old costs, costs, :dead_index)
+  claim costs.dead_indexes.builds <= (old costs).dead_indexes.builds + layout.rungs.size
+
+  spec start = layout
+  spec was_ready = every rung in layout.rungs { is_ready_to_subtract(rung) }
   for number in 0..layout.rungs.size {
-    charge(edit costs, :dead_index, layout.index_dead(number, settings.growth))
+    invariant identical(layout.store, start.store)
+      and identical(layout.buffer_index, start.buffer_index)
+    invariant differ_only_in_dead_indexes(layout.rungs, start.rungs)
+    invariant every n, rung in layout.rungs {
+      if n < number or was_ready { is_ready_to_subtract(rung) }
+    }
+
+    invariant if was_ready { costs == old costs }
+    invariant counts_each_build(start, layout, old costs, costs)
+    invariant spares_others(old costs, costs, :dead_index)
+    invariant costs.dead_indexes.builds <= (old costs).dead_indexes.builds + number
+
+    charge(edit costs, :dead_index, layout.index_dead(number))
   }
 }
 
@@ -489,6 +514,7 @@ pub spec fn counts_each_build<K: Key + Copy + Owned, V: Owned, Index: Owned>(
   builds = Built<K, V, Index>.new.calls.size
   entries = after.built_sizes.sum() - before.built_sizes.sum()
   identical(after.builder, before.builder)
+    and after.growth == before.growth
     and (builds > 0 or costs == old_costs)
     and costs.builds_in_all() == old_costs.builds_in_all() + builds
     and costs.entries_in_all() == old_costs.entries_in_all() + entries
