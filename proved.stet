@@ -1,7 +1,12 @@
 // Laws about what a user's own functions see. This file is only here for its proofs, and the
 // package's users can't import it.
-import ./ladder { Entry, Ladder, Settings, View }
+part proofs/subtracting
+
+import ./ladder { Entry, Growth, Ladder, Settings, View }
 import ./src/built { Builder, Built, is_fit_to_build }
+import ./src/dead { DeadIndexes, end_of, indexes_are_few }
+import ./src/layout { Layout, is_ready_to_subtract }
+import ./src/store { live_count }
 
 // The index's type is a list of entries, so that it can show what it was built from.
 type Listed = List<Entry<Int, Int>>
@@ -83,6 +88,22 @@ pub fn query_keeps_every_answer(edit ladder: Copies) -> Bool {
   )
 
   combined == given
+}
+
+// A rung with d dead entries has at most 1 + log d indexes of them, with the growth as the base.
+pub proof fn indexes_of_the_dead_are_few(ladder: Copies) {
+  claim every rung in ladder.layout.rungs {
+    count = rung.dead_indexes.indexes.size
+    count == 0 or ladder.settings.growth.power(count - 1) <= rung.dead
+  } by {
+    indexes_are_few(
+      rung.dead_indexes,
+      rung.built.source,
+      ladder.layout.store.live[rung.start..rung.end],
+      ladder.layout.builder,
+      ladder.settings.growth,
+    )
+  }
 }
 
 // What a search for the key should have found among the first `end` entries of the store.
@@ -210,6 +231,57 @@ pub fn Watched.subtracting_query(edit self) -> Bool {
   }, max, max)
 
   all_match
+}
+
+// What a subtracting query adds, less what it subtracts, is each key once, with its newest value.
+// This counts any one entry, and returns none if more of it is ever subtracted than was added.
+pub fn Watched.subtracting_query_for(edit self, wanted: Entry<Int, Int>) -> Int? {
+  claim result == Int((old @ladder).get(wanted.key) == wanted.value)
+
+  count = tally(edit @ladder, wanted) catch _ {
+    proof what_is_left_is_live(@ladder.layout, wanted)
+    return none
+  }
+
+  proof what_is_left_is_live(@ladder.layout, wanted)
+  count
+}
+
+data NotAdded {}
+
+// The prover works out the invariants of the query's two loops from the sums in these claims, so
+// they have to be written out here, in the shape of those loops.
+fn tally(edit ladder: Copies, wanted: Entry<Int, Int>) -> Int {
+  claim if every rung in ladder.layout.rungs {
+    rung.dead_indexes.indexes.sum(dead => times(dead.built.index, wanted))
+      <= times(rung.built.index, wanted)
+  } {
+    succeeds
+  }
+
+  claim if succeeds and ladder.size() == 0 { result == 0 }
+  claim if succeeds and ladder.size() > 0 {
+    result
+      == ladder.layout.rungs.sum(rung => if rung.live() == 0 {
+        0
+      } else {
+        times(rung.built.index, wanted)
+          - rung.dead_indexes.indexes.sum(dead => times(dead.built.index, wanted))
+      }) + if ladder.layout.buffer_index is some(built) { times(built.index, wanted) } else { 0 }
+  }
+
+  ladder.subtracting_query(
+    0,
+    (index, _) => times(index, wanted),
+    (a, b) => a + b,
+    (a, b) => if b <= a { a - b } else { fail NotAdded {} },
+  )
+}
+
+fn times(entries: [Entry<Int, Int>], wanted: Entry<Int, Int>) -> Int {
+  claim result == entries.count_of(wanted)
+
+  entries.count(entry => entry == wanted)
 }
 
 fn matches(index: [Entry<Int, Int>], view: View<Int, Int>) -> Bool {

@@ -8,7 +8,7 @@
 
 import ./built { Builder, Built, is_fit_to_build }
 import ./schedule { Growth, Settings }
-import ./store { Entry }
+import ./store { Entry, live_count }
 
 // The copies in start..end, and the index that was built from them.
 pub data DeadIndex<K: Owned, V: Owned, Index: Owned> {
@@ -166,9 +166,31 @@ pub proof fn noting_a_death_keeps_it_true<K: Key + Owned, V: Owned, Index: Owned
   claim after.is_true_to(entries, live.with_item_at(position, false), builder, growth)
 }
 
+// With d dead entries, there are at most 1 + log d indexes.
+pub proof fn indexes_are_few<K: Key + Owned, V: Owned, Index: Owned>(
+  dead: DeadIndexes<K, V, Index>,
+  entries: [Entry<K, V>],
+  live: [Bool],
+  builder: Builder<K, V, Index>,
+  growth: Growth,
+) {
+  require dead.is_true_to(entries, live, builder, growth)
+  claim dead.indexes.is_empty()
+    or growth.power(dead.indexes.size - 1) <= live.size - live_count(live)
+
+  if not dead.indexes.is_empty() {
+    // Each index is at least one level below the last, and no level is below 0.
+    top = level(dead.indexes[0].size(), growth)
+    prove every i in 0..dead.indexes.size { level(dead.indexes[i].size(), growth) + i <= top }
+    prove level(dead.indexes[dead.indexes.size - 1].size(), growth) >= 0
+    power_grows_with_exponent(growth, dead.indexes.size - 1, top)
+  }
+}
+
 // Whether a list has the position of each dead entry once, and nothing else.
 spec fn lists_the_dead(positions: [Size], live: [Bool]) -> Bool {
-  (every position in positions { position < live.size and not live[position] })
+  positions.size == live.size - live_count(live)
+    and (every position in positions { position < live.size and not live[position] })
     and (every position in 0..live.size { live[position] or positions.has(position) })
     and every j in 0..positions.size {
       every i in 0..j { positions[i] != positions[j] }
