@@ -33,9 +33,53 @@ fn main() {
 }
 ```
 
-**Your query has to check the view before it lets an entry count.** In a search for the best or the first few, check inside the search, or a dead entry can crowd out a live one. If your index can't pass over entries, as one that stores totals can't, set `max_dead_percent` to 0. Each removal or replacement then rebuilds the rung that held the key, so that suits data whose old keys seldom change.
+**Your query has to check the view before it lets an entry count.** In a search for the best or the first few, check inside the search, or a dead entry can crowd out a live one. If your index can't pass over entries, as one that stores totals can't, use a [subtracting query](#counts-sums-and-ranks).
 
 demo/ does the same for a k-d tree, and compares three choices of settings. Start from demo/fleet.stet, and run it with `stet run demo/main.stet`.
+
+## Counts, sums and ranks
+A sorted array counts without looking at each entry, so it can't pass over the dead. But counts, sums and histograms can be subtracted. `subtracting_query` indexes each rung's dead entries too, with your usual `build`, and takes their answers away. It works on any ladder whose values can be copied. This program keeps a leaderboard:
+
+```stet
+import me/ladder { Entry, Ladder }
+
+// The index is the scores, in order.
+type Leaderboard = Ladder<Text, Int, List<Int>>
+
+fn build(entries: [Entry<Text, Int>]) -> List<Int> { entries.map(entry => entry.value).sorted() }
+
+// A score's rank is one more than the number of higher scores.
+fn rank(edit board: Leaderboard, score: Int) -> Int {
+  higher = board.subtracting_query(
+    0,
+    (scores, _) => scores.size - scores.partition_point(other => other <= score),
+    (a, b) => a + b,
+    (a, b) => a - b,
+  )
+
+  higher + 1
+}
+
+fn main() {
+  var board = Leaderboard.new(build)
+  board.put_all(List.filled_by(100, n => ("player {n}", n * 10)))
+  board.remove("player 99")
+  board.put("player 98", 5)
+  board.put("Ada", 965)
+
+  Console.print("Ada is number {rank(edit board, 965)} of {board.size()}")  // Ada is number 2 of 100
+}
+```
+
+Your asking function gets an index, and the list of entries that it was built from. It counts them all, and isn't told which are dead. The answers for a rung's dead are subtracted from that rung's own answer, and what's left is combined into `empty`, largest rung first and the buffer last. So a count never dips below zero on the way. A rung with nothing live isn't asked.
+
+- **A minimum can't be subtracted,** and nor can a maximum or a nearest point. Use `query` and check the view. If the index can neither pass over entries nor be subtracted, set `max_dead_percent` to 0, which suits data whose old keys seldom change.
+- **Floating-point sums may keep rounding errors.** A large value that has died can blur the small ones beside it until its rung is rebuilt. Add up whole numbers, such as cents, if you need an exact total.
+- **An answer includes the dead until they're subtracted,** so its type needs room for them.
+
+With a million scores, a change and a rank took about 2.0 µs on one machine, where a change and a plain search took 1.3 µs. Each change added about 9 entries to the builds for the dead. To measure it, run `stet build test/leaderboard.stet -o tmp/leaderboard && tmp/leaderboard`.
+
+Indexes of the dead are only built by this query, and are kept, so asking again with no change builds nothing. They merge as rungs do, with at most one on each level, where level n begins at growth^n entries. They hold a copy of each dead entry, and are freed when their rung is rebuilt or goes. The report charges them to `costs.dead_indexes`, and prints that as "indexes of the dead" once it has a build. Changes build and charge the same whether or not you use this query.
 
 ## Calls
 | Call | What it does |
@@ -46,6 +90,7 @@ demo/ does the same for a k-d tree, and compares three choices of settings. Star
 | `remove(key)` | Returns true if the key was there. |
 | `get(key)`, `has(key)`, `size()`, `each(action)` | Read it as you would a Map. |
 | `query(empty, ask, combine)` | Asks each rung and the buffer, and combines the answers. It edits the ladder, only to keep an index of the buffer. |
+| `subtracting_query(empty, ask, combine, subtract)` | Asks each rung and the buffer, and subtracts the answers for the dead. It edits the ladder, only to keep indexes of the buffer and of the dead. |
 | `visit(edit state, search, scan)` | Searches each rung, and scans the buffer's entries. Use it if you can only read the ladder, or to prune by the best answer so far. |
 | `compact()` | Puts everything in one rung with nothing dead, and frees spare memory. |
 | `report()` | Returns the rungs' sizes and what rebuilding has cost, as data that you can also print. |
@@ -77,10 +122,10 @@ total                   533   99,155    4,767        5.07
 
 Changes are cheap on average, but now and then one of them rebuilds everything, as `largest` shows.
 
-**With `max_dead_percent` at 0, removing or replacing a key costs a build of the rung that held it.** That rung is rebuilt by itself, and only merged if it would no longer be on a higher level than the next. The other rungs and the buffer keep their indexes.
+**With `max_dead_percent` at 0, removing or replacing a key costs a build of the rung that held it.** That rung is rebuilt by itself, and only merged if it would no longer be on a higher level than the next. The other rungs and the buffer keep their indexes. Totals don't need this limit, since a subtracting query answers them.
 - It suits data where the keys that change are recent ones, or the same few again and again, since those are usually in the buffer or a small rung. Replacing one key 1,000 times among 100,000 builds 99,999 entries, once. Putting 100,000 orders, and canceling one in ten soon after, builds 3.6 million.
 - It doesn't suit dropping the oldest keys, or changing keys at random. Most keys are in the largest rungs, so each such change rebuilds much of the ladder. The keys of a large `put_all`, and those from before a `compact`, count as old. Replacing many keys by one `put_all` rebuilds each rung that it hits just once.
-- A `put` may do two builds, one for the key's old rung and one for a full buffer, and a `put_all` may do several. With any other limit, a call does at most one.
+- A `put` may do two builds, one for the key's old rung and one for a full buffer, and a `put_all` may do several. With any other limit, a change does at most one.
 
 bench/main.stet times a million entries (`stet build bench/main.stet -o tmp/bench && tmp/bench`). On one machine, a put took about 0.2 µs of the ladder's own time, and 1.1 µs with the demo's k-d tree. Finding the nearest point took about 5 µs by `query` and 3 µs by `visit`, where a scan took 1,200 µs.
 
@@ -88,25 +133,29 @@ bench/main.stet times a million entries (`stet build bench/main.stet -o tmp/benc
 - `get` returns the value that was put last, or none after a removal. No `put`, `put_all`, `remove` or `compact` changes any other key, whatever it rebuilds.
 - Between them, the views and buffered entries that `query` or `visit` shows you have each key live exactly once, with its newest value, and no other key live.
 - `query` starts from `empty`, and combines each of your answers into its result once, in the order that it asked for them.
+- What `subtracting_query` adds, less what it subtracts, is each key exactly once, with its newest value, and nothing else. It never subtracts an entry more often than the answer that it's taken from has it.
+- A rung with d dead entries has at most 1 + log d indexes of them, with `growth` as the base.
 - The number of rungs is logarithmic. If there are r of them, and r > 1, the first alone stores at least buffer_size × growth^(r − 1) entries.
 - Between calls, no rung has more than `max_dead_percent` of its entries dead, and the buffer has fewer than `buffer_size` entries.
-- Each index that `query` or `visit` hands you is what `build` returned for the very entries in the view that comes with it, at the same positions.
-- A call runs `build` at most once, except that with a dead limit of 0 a `put` may run it twice, and a `put_all` more. No call runs it on an empty list or one that has a key twice. `new`, and the calls that only read a ladder, never run it.
+- Each index that `query` or `visit` hands you is what `build` returned for the very entries in the view that comes with it, at the same positions. So is each that `subtracting_query` hands you, for the list that comes with it.
+- A call runs `build` at most once, except that with a dead limit of 0 a `put` may run it twice, and a `put_all` more. A `subtracting_query` runs it at most once more than there are rungs, and not at all if it's asked again with no change. No call runs it on an empty list or one that has a key twice. `new`, and the calls that only read a ladder, never run it.
 - The report counts each run of `build` once, with the number of entries that it was given, and counts nothing else. Its totals add up, it counts each change, and it has each rung's true size and number of dead.
-- The right setting pays. `put_all` and `compact` charge their own row, and `query` charges `buffer_size`. A `put` or a `remove` charges `max_dead_percent` if it takes a rung past that limit, or else `buffer_size` if it adds a rung, or else `growth`. With a limit of 0, a `put` that replaces an entry in a rung charges `max_dead_percent` for one build, unless that rung had no other entry. Any other build needs a full buffer, and is charged as if nothing had died.
-- The step that rebuilds after a change does nothing until the buffer is full or a rung has too many dead. It leaves a rung alone, unless that rung or a larger one has too many dead, or the live entries after it have reached its level. That a change rebuilds only by this step is tested.
+- The right setting pays. `put_all` and `compact` charge their own row, and `query` charges `buffer_size`. `subtracting_query` charges `buffer_size` for at most one build, and the rest to the row for indexes of the dead, which no other call charges. A `put` or a `remove` charges `max_dead_percent` if it takes a rung past that limit, or else `buffer_size` if it adds a rung, or else `growth`. With a limit of 0, a `put` that replaces an entry in a rung charges `max_dead_percent` for one build, unless that rung had no other entry. Any other build needs a full buffer, and is charged as if nothing had died.
+- The step that rebuilds after a change does nothing until the buffer is full or a rung has too many dead. It leaves a rung alone, with its indexes of the dead, unless that rung or a larger one has too many dead, or the live entries after it have reached its level. That a change rebuilds only by this step is tested.
 - With a dead limit of 0, that step leaves a buffer that isn't full alone, with its index. A rung with nothing dead keeps its index too, unless a larger rung has shrunk to its level or below, or the live entries after it have reached that level.
 
-The proofs are about calls that return, and hold for any settings. They're checked for keys and values of Int, and an index that's a list of entries. Those that watch `build`, or compare an index with its view, use a `build` that copies its list, and the one about combining joins lists. Other types and functions run the same code.
+The proofs are about calls that return, and hold for any settings. They're checked for keys and values of Int, and an index that's a list of entries. Those that watch `build`, or compare an index with its view, use a `build` that copies its list, the one about combining joins lists, and the one about subtracting counts any one entry. Other types and functions run the same code.
 
 These are only tested:
 - `each`, that rungs are asked largest first, and that a failure of your own function ends the call and reaches you.
 - That with a dead limit of 0 no call gives an entry to `build` twice or throws away an index that it built, and that every merge was needed.
-- That a query keeps the buffer's index until the buffer changes, and that rebuilding is cheap on average, which is tried with a `growth` of 2 and dead limits of 20 and 25, and with 0 for the two examples above.
+- That a subtracting query skips a rung with nothing live, and the order of its calls. That it indexes no entry twice in a call and throws no index away, that the buffer's index is shared with `query` and charged as it is there, and that using it doesn't alter what a change builds or charges.
+- That keeping up the indexes of the dead is cheap on average, which is tried with a `growth` of 2, 4 and 16. test/leaderboard.stet checks that a change and a rank take under ten times as long as a change and a plain search.
+- That a query keeps the buffer's index until the buffer changes, and that rebuilding is cheap on average, which is tried with a `growth` of 2 and dead limits of 20 and 25, and with 0 for the two cases under Settings.
 - The rest of the report: its settings, its counts of keys and buffered entries, and its printed form.
-- That `compact` frees spare memory, and that a rebuild frees dead values. test/memory.stet measures those in a built program.
+- That `compact` frees spare memory, and that a rebuild frees dead values and their copies. test/memory.stet measures those in a built program.
 - Keys and values that own memory, as Text does.
-- The demo, and the example above, which test/readme.sh runs from a new project.
+- The demo, and the two programs above, which test/readme.sh runs from a new project.
 
 Most of the tests compare a ladder with a Map, and its report with a slow model of the schedule, as it grows, churns and shrinks.
 
