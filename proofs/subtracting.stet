@@ -47,7 +47,6 @@ proof fn what_is_left_is_live(layout: Laid, wanted: Entry<Int, Int>) {
   }
 
   all_live(layout, layout.buffer_start(), layout.store.entries.size, wanted)
-  prove if layout.buffer_index is some(built) { built.index == layout.buffer() }
 }
 
 // 1 if the entry is live at a position before `end`, and otherwise 0.
@@ -107,12 +106,7 @@ proof fn indexes_cover_the_copies(
   claim dead.indexes[..count].sum(index => times(index.built.index, wanted))
     == dead.copies[..end_of(dead.indexes, count)].count_of(wanted)
 
-  if count > 0 {
-    indexes_cover_the_copies(dead, count - 1, wanted)
-    last = dead.indexes[count - 1]
-    prove dead.copies[..last.end] == dead.copies[..last.start] + last.built.index
-    count_of_concat(dead.copies[..last.start], last.built.index, wanted)
-  }
+  if count > 0 { indexes_cover_the_copies(dead, count - 1, wanted) }
 }
 
 proof fn copies_are_the_dead(

@@ -100,8 +100,6 @@ fn dead_positions(live: [Bool]) -> List<Size> {
 
   var positions = List<Size>()
   for position, is_live in live {
-    invariant lists_the_dead(positions, live[..position])
-
     if not is_live { positions.push(position) }
   }
 
@@ -182,7 +180,6 @@ pub proof fn indexes_are_few<K: Key + Owned, V: Owned, Index: Owned>(
     // Each index is at least one level below the last, and no level is below 0.
     top = level(dead.indexes[0].size(), growth)
     prove every i in 0..dead.indexes.size { level(dead.indexes[i].size(), growth) + i <= top }
-    prove level(dead.indexes[dead.indexes.size - 1].size(), growth) >= 0
     power_grows_with_exponent(growth, dead.indexes.size - 1, top)
   }
 }

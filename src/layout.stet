@@ -372,8 +372,6 @@ proof fn a_new_rung_knows_its_dead<K: Key + Copy + Owned, V: Owned, Index: Owned
   require identical(rung.built.source, store.entries[rung.start..rung.end])
   require every at in rung.start..rung.end { store.live[at] }
   claim knows_its_dead(rung, store.live, builder, growth)
-
-  prove is_fit_to_build(store.entries[rung.start..rung.end])
 }
 
 proof fn a_moved_rung_knows_its_dead<K: Key + Owned, V: Owned, Index: Owned>(
@@ -426,8 +424,6 @@ proof fn a_death_is_known<K: Key + Copy + Owned, V: Owned, Index: Owned>(
         before.builder,
         before.growth,
       )
-    } else {
-      prove live[rung.start..rung.end] == was_live
     }
   }
 }

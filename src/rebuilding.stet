@@ -335,8 +335,6 @@ fn first_to_merge<K: Key + Copy + Owned, V: Owned, Index: Owned>(
   while first > 0
       and settings.level(layout.rungs[first - 1].live())
         <= settings.level(layout.live_from(first) - spared) {
-    invariant first <= from
-
     proof levels_grow_with_size(settings, layout.live_from(first) - spared, layout.live_from(first))
     first -= 1
   }

@@ -103,6 +103,8 @@ pub fn Store.sweep_between(edit self, start: Size, end: Size) -> Size {
   for at in reverse start..end {
     invariant live_end == at + live_count((old @live)[at..end])
     invariant identical(@entries[..at], old @entries[..at]) and @live[..at] == old @live[..at]
+
+    // In the part that's done, the live entries come before the dead.
     invariant every i in at..end { @live[i] == (i < live_end) }
     invariant identical(@entries[end..], old @entries[end..]) and @live[end..] == old @live[end..]
 
