@@ -362,6 +362,21 @@ pub spec fn knows_its_dead<K: Key + Owned, V: Owned, Index: Owned>(
     and rung.dead_indexes.is_true_to(rung.built.source, live[rung.start..rung.end], builder, growth)
 }
 
+// The laws in proved.stet need this in the middle of a query, where they can't cite it.
+pub proof fn dead_indexes_were_built<K: Key + Owned, V: Owned, Index: Owned>(
+  rung: Rung<K, V, Index>,
+  live: [Bool],
+  builder: Builder<K, V, Index>,
+  growth: Growth,
+  number: Int,
+) {
+  about knows_its_dead(rung, live, builder, growth), rung.dead_indexes.indexes[number]
+  claim if knows_its_dead(rung, live, builder, growth)
+      and 0 <= number < rung.dead_indexes.indexes.size {
+    builder.has_made(rung.dead_indexes.indexes[number].built)
+  }
+}
+
 proof fn a_new_rung_knows_its_dead<K: Key + Copy + Owned, V: Owned, Index: Owned>(
   rung: Rung<K, V, Index>,
   store: Store<K, V>,
