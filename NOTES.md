@@ -1,7 +1,7 @@
 # Notes
 
 ## Open questions about the spec
-None.
+- Should trying a setting be cheap even where the rungs don't fit it? For now, rules 4, 5 and 11 come first, and go by the new settings as soon as `change_settings` returns. So a lower dead limit, or a growth or buffer size that puts two rungs on one level, builds during the call, and at worst builds every key once. Changing back doesn't undo that.
 
 ## Rules that must always hold
 1. An ordinary query sees each of my keys exactly once, with the value that I put last.
@@ -16,13 +16,14 @@ None.
 10. What a subtracting query adds, less what it subtracts, is each of my keys exactly once, with its newest value. It never subtracts an entry that it hasn't added.
 11. A rung with d dead entries has at most 2 + log d indexes of them, with the growth as the base.
 12. Only a subtracting query builds or shows an index of the dead. Using it never alters what a change builds or charges.
+13. Changing the settings changes no key and no value.
 
 ## Other rules that a user would notice
 - A change does all of its builds before it returns. Nothing is rebuilt in the background.
-- A rung at exactly the dead limit is left alone. With a limit of 100, only merges and `compact` drop dead entries.
-- With a dead limit above 0, rebuilding a rung for its dead also merges in the smaller rungs and the buffer, and a larger rung too if the result reaches its level, but no other. All of that is charged to `max_dead_percent`.
+- A rung at exactly the dead limit is left alone. With a limit of 100, only merges, `compact` and `change_settings` drop dead entries.
+- With a dead limit above 0, a change that rebuilds a rung for its dead also merges in the smaller rungs and the buffer, and a larger rung too if the result reaches its level, but no other. All of that is charged to `max_dead_percent`.
 - With a dead limit of 0, a rung that has nothing live just goes, with no build. One that shrinks to the level of the next smaller one, or below, is built as one with it. In a `put` or a `remove`, that whole build is charged to `max_dead_percent`, even if it takes in a full buffer.
-- With a dead limit of 0, merges are worked out from the buffer and the smallest rung upward. With levels that begin at 8 and 16, take rungs of 8 and 4, and a put that shrinks the first to 7 and fills a buffer of 4. That's one build of 15, and not builds of 11 and 4.
+- With a dead limit of 0, a change's merges are worked out from the buffer and the smallest rung upward. With levels that begin at 8 and 16, take rungs of 8 and 4, and a put that shrinks the first to 7 and fills a buffer of 4. That's one build of 15, and not builds of 11 and 4.
 - With a dead limit of 0, if a put empties a rung and fills the buffer, the buffer's build is charged as if nothing had died. That's to `growth` if it would have been merged with that rung.
 - `build` is never given an empty list or a key twice, and the list is in no particular order.
 - `build` can't fail or use a port. An index that may not be buildable has to say so in its own type, as an optional does.
@@ -31,7 +32,10 @@ None.
 - Answers are combined in order, from the largest rung to the buffer. A ladder with no keys returns `empty` without asking anything, even if it still has dead entries.
 - A subtracting query takes each index of a rung's dead away from that rung's answer, largest first, and only then combines what's left. It doesn't ask a rung with nothing live, or index its dead.
 - A subtracting query does all of its builds before it asks anything, so they're kept and counted even if one of my functions fails. It builds at most one index for each rung, and one for the buffer.
-- Indexes of the dead are kept, so asking again with no change builds nothing. They're freed, with their copies of dead values, when their own rung is rebuilt or goes, and no sooner unless they're merged.
-- The report is about the three settings of one ladder, and charges every build to the one that called for it. Indexes of the dead have a row of their own, which counts in the total and is only printed once it has a build. To compare two choices of settings, run the same changes through two ladders.
+- Indexes of the dead are kept, so asking again with no change builds nothing. They're freed, with their copies of dead values, when their own rung is rebuilt or goes, and no sooner unless they're merged or a new growth puts two on one level.
+- The report is about the three settings of one ladder, and charges every build to the one that called for it. Indexes of the dead have a row of their own, which counts in the total and is only printed once it has a build. Its counts run on through `change_settings`, which isn't counted as a change, and whose builds are all charged to "put_all and compact".
 - `query` builds a small index of the buffer, and keeps it until the buffer changes. That's why `query` edits the ladder. A subtracting query shares that index, and charges it in the same way. `visit` only reads it, and takes a function that scans the buffer.
-- A ladder's settings are fixed when it's made.
+- `change_settings` builds nothing if the buffer isn't full by the new size, no rung is past the new dead limit, and each rung is still on a higher level than the next. Giving it the settings that the ladder has does nothing.
+- A buffer that's full by the new size takes in the rungs that a full buffer always does. One that isn't full is left alone, with its index.
+- Apart from that, `change_settings` builds as few entries as it can, by rebuilding rungs alone or with their neighbors. Of the ways that tie, it takes one that leaves the most rungs. So a rung that's rebuilt for its dead doesn't take in the smaller ones unless it has to, whatever the limit.
+- If a new growth puts two of a rung's indexes of the dead on one level, the smaller one and those after it are freed. The next subtracting query indexes their entries again, and pays for that as usual.
