@@ -3,7 +3,7 @@
 //     positions  [ 17  3 40  8 | 21  5 | 12 | 30  9 ]
 //     copies     [ index 0     | 1     | 2  ]
 //
-// An entry never comes back to life, so these lists only grow. The indexes make a small ladder of
+// An entry never comes back to life, so `positions` only grows. The indexes make a small ladder of
 // their own, with at most one on each level, and merging two moves nothing.
 
 import ./built { Builder, Built, is_fit_to_build }
@@ -93,6 +93,18 @@ pub fn DeadIndexes.catch_up<K: Key + Copy + Owned, V: Copy + Owned, Index: Owned
 
   @indexes.push(DeadIndex { start, end, built: Built.new(@copies[start..end], builder) })
   end - start
+}
+
+// Frees the first index that isn't on a lower level than the one before it, and those after it.
+// Their entries wait for the next `catch_up`, since only a subtracting query may index them.
+pub fn DeadIndexes.fit_to(edit self, growth: Growth) {
+  for number in 1..@indexes.size {
+    if level(@indexes[number - 1].size(), growth) <= level(@indexes[number].size(), growth) {
+      @copies.truncate(@indexes[number].start)
+      @indexes.truncate(number)
+      return
+    }
+  }
 }
 
 fn dead_positions(live: [Bool]) -> List<Size> {

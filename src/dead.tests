@@ -63,3 +63,35 @@ test "many deaths take one build, along with each index that they reach" {
   rung.kill("pl")
   expect rung.catch_up() == 5 and rung.indexes() == ["abcdefgh", "ijkpl"]
 }
+
+fn Letters.set_growth(edit self, growth: Growth) {
+  @growth = growth
+  @dead.fit_to(growth)
+}
+
+fn with_indexes(words: [Str]) -> Letters {
+  var rung = Letters.new()
+  for letters in words {
+    rung.kill(letters)
+    rung.catch_up()
+  }
+
+  rung
+}
+
+test "a new growth keeps every index if each still has its own level" {
+  var rung = with_indexes(["abcdefghi", "jklm", "n"])
+  rung.set_growth(3)
+  expect rung.indexes() == ["abcdefghi", "jklm", "n"] and rung.catch_up() == 0
+}
+
+test "indexes that lose their level are freed, with their copies, until the next build" {
+  var rung = with_indexes(["abcdefghi", "jk", "l"])
+  rung.set_growth(4)
+  expect rung.indexes() == ["abcdefghi", "jk"] and rung.dead.copies.size == 11
+  rung.set_growth(10)
+  expect rung.indexes() == ["abcdefghi"] and rung.dead.copies.size == 9
+  rung.kill("p")
+  rung.set_growth(2)
+  expect rung.catch_up() == 4 and rung.indexes() == ["abcdefghi", "jklp"]
+}

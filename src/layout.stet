@@ -176,6 +176,12 @@ pub fn Layout.index_dead<K: Key + Copy + Owned, V: Copy + Owned, Index: Owned>(
   size
 }
 
+// Frees the indexes of the dead that don't fit the new growth's levels. It builds nothing.
+pub fn Layout.set_growth(edit self, growth: Growth) {
+  @growth = growth
+  for edit rung in @rungs { rung.dead_indexes.fit_to(growth) }
+}
+
 // The size of the rung that `rebuild_from(first)` would make.
 pub fn Layout.live_from(self, first: Size) -> Size {
   require first <= @rungs.size

@@ -66,3 +66,15 @@ test "a rung in the middle with nothing live just goes" {
   expect layout.rebuild_between(1, 2) == 0
   expect indexes(layout) == [("ab", 0), ("d", 0)] and spell(layout.store.entries) == "abde"
 }
+
+test "a new growth reaches each rung's indexes of the dead, and later ones are built by it" {
+  var layout = layout_of(["abcde", "fghi"], "")
+  for letters in ["abfg", "ch"] {
+    for letter in letters.chars { expect layout.remove(letter) }
+    for number in 0..2 { expect layout.index_dead(number) == letters.size / 2 }
+  }
+
+  layout.set_growth(4)
+  expect layout.rungs.all(rung => rung.dead_indexes.indexes.size == 1)
+  expect layout.index_dead(0) == 3 and indexes(layout) == [("abcde", 3), ("fghi", 3)]
+}
