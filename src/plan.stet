@@ -1,0 +1,59 @@
+// Works out the cheapest way to have one rung on each level again, once the settings have changed.
+//
+//     parts    [ 40       | 24    | 12  ]    with levels that begin at 32 and 256
+//     groups   [ 64               | 12  ]
+//
+// Merging each clash as it's found can build more than it has to, since a merge may rise into
+// the rung before it or shrink into the one after. There are few rungs, so this weighs every way.
+
+import ./schedule { Settings }
+
+// A rung, or a full buffer with the rungs that it takes in.
+pub data Part { size: Size, live: Size, can_stay: Bool }
+
+// The parts in first..end become one rung of this size, or none if that's 0. Either it's a single
+// part that's kept as it is, or it's built from their live entries.
+pub data Group { first: Size, end: Size, size: Size, is_kept: Bool }
+
+// Groups for the parts before `end`.
+type Plan { groups: List<Group> = [], end: Size = 0 }
+
+// Returns the groups, in order, that build the fewest entries and then leave the most rungs.
+pub fn cheapest_groups(parts: [Part], settings: Settings) -> List<Group> {
+  // For each group that a plan could end with, this has the cheapest plan that does.
+  var plans: List<Plan> = [Plan {}]
+  for last, part in parts {
+    end = last + 1
+    if part.can_stay {
+      extend(edit plans, Group { first: last, end, size: part.size, is_kept: true }, settings)
+    }
+
+    for first in 0..end {
+      size = parts[first..end].sum(each => each.live)
+      extend(edit plans, Group { first, end, size, is_kept: false }, settings)
+    }
+  }
+
+  best = cheapest(plans, plan => plan.end == parts.size) else panic("one group of them all fits")
+  best.groups
+}
+
+// Adds the cheapest plan that ends with this group, if any of the plans so far can go before it.
+fn extend(edit plans: List<Plan>, group: Group, settings: Settings) {
+  before = cheapest(plans, plan => {
+    plan.end == group.first and plan.groups.all(earlier => is_above(earlier, group, settings))
+  }) else return
+
+  plans.push(Plan { groups: before.groups + [group], end: group.end })
+}
+
+fn is_above(earlier: Group, later: Group, settings: Settings) -> Bool {
+  earlier.size == 0 or later.size == 0 or settings.level(earlier.size) > settings.level(later.size)
+}
+
+fn cheapest(plans: [Plan], fits: fn(Plan) -> Bool) -> Plan? {
+  plans.filter(fits).min_by(plan => {
+    entries = plan.groups.sum(group => if group.is_kept { 0 } else { group.size })
+    (entries, -plan.groups.count(group => group.size > 0))
+  })
+}
