@@ -11,7 +11,7 @@ import ./src/layout {
 }
 import ./src/rebuilding {
   any_partly_dead, any_too_dead, buffer_payer, counts_each_build, has_one_death_at_most,
-  index_all_dead, is_charged_apart, levels_descend, settle,
+  index_all_dead, is_charged_apart, levels_descend, refit, settle,
 }
 import ./src/report { Cause, charge, is_charged_once, spares_others }
 import ./src/schedule
@@ -164,6 +164,19 @@ pub fn Ladder.compact(edit self) {
   is_compact = @layout.rungs is [only] and only.dead == 0 and @layout.buffer().is_empty()
   if not is_compact { charge(edit @costs, :bulk, @layout.rebuild_from(0)) }
   @layout.shrink_to_fit()
+}
+
+// Replaces all three settings from now on. To change just one, pass something like
+// `Settings { ..ladder.settings, growth: 8 }`.
+//
+// It builds nothing unless the buffer is now full, a rung now has too many dead, or two rungs are
+// now on one level. What it builds is charged to `costs.bulk`. This isn't counted as a change, and
+// the report's counts run on, so take the difference of two reports to see what new settings cost.
+pub fn Ladder.change_settings(edit self, settings: Settings) {
+  if settings == @settings { return }
+  @settings = settings
+  @layout.set_growth(settings.growth)
+  refit(edit @layout, edit @costs, settings)
 }
 
 // Asks each rung, largest first, and then the buffer, and combines their answers into `empty`.

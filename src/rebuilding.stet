@@ -1,9 +1,10 @@
-// Decides what to rebuild after a change, and which setting pays.
+// Decides what to rebuild after a change or for new settings, and which setting pays.
 
 import ./built { Built }
 import ./layout {
   Layout, Rung, built_once, differ_only_in_dead_indexes, is_moved, is_ready_to_subtract,
 }
+import ./plan { Part, cheapest_groups }
 import ./report { Cause, Costs, charge, is_charged_once, spares_others }
 import ./schedule { Settings, levels_grow_with_size }
 
@@ -384,16 +385,7 @@ fn rebuild_together<K: Key + Copy + Owned, V: Owned, Index: Owned>(
 
   // The smaller rungs always go in too, which leaves fewer to search. Since they're on lower
   // levels, they only add a constant factor to the work.
-  var first = overdue else layout.rungs.size
-
-  // The new rung absorbs each one that isn't on a higher level. That's all worked out before
-  // anything is built, so that no index is made just to be thrown away.
-  while first > 0
-      and settings.level(layout.rungs[first - 1].size())
-        <= settings.level(layout.live_from(first)) {
-    first -= 1
-  }
-
+  first = first_to_absorb(layout, settings, overdue else layout.rungs.size)
   is_merge = first < layout.rungs.size
   cause: Cause = if overdue is not none {
     :too_many_dead
@@ -404,6 +396,73 @@ fn rebuild_together<K: Key + Copy + Owned, V: Owned, Index: Owned>(
   }
 
   (cause, layout.rebuild_from(first))
+}
+
+// A new rung is to be made of the live entries from rung `from` on. It absorbs each earlier rung
+// that isn't on a higher level as it stands, and this returns where those begin. That's all worked
+// out before anything is built, so that no index is made just to be thrown away.
+fn first_to_absorb<K: Key + Copy + Owned, V: Owned, Index: Owned>(
+  layout: Layout<K, V, Index>,
+  settings: Settings,
+  from: Size,
+) -> Size {
+  var first = from
+  while first > 0
+      and settings.level(layout.rungs[first - 1].size())
+        <= settings.level(layout.live_from(first)) {
+    first -= 1
+  }
+
+  first
+}
+
+// Makes the rungs and the buffer fit new settings, and builds as few entries as it can to do so.
+pub fn refit<K: Key + Copy + Owned, V: Owned, Index: Owned>(
+  edit layout: Layout<K, V, Index>,
+  edit costs: Costs,
+  settings: Settings,
+) {
+  is_full = layout.buffer().size >= settings.buffer_size
+  if not is_full and rungs_fit(layout.rungs, settings) { return }
+  count = if is_full {
+    first_to_absorb(layout, settings, layout.rungs.size)
+  } else {
+    layout.rungs.size
+  }
+
+  var parts = layout.rungs[..count].map(rung => Part {
+    size: rung.size(),
+    live: rung.live(),
+    can_stay: not settings.has_too_many_dead(rung.dead, rung.size()),
+  })
+
+  if is_full {
+    live = layout.live_from(count)
+    parts.push(Part { size: live, live, can_stay: false })
+  }
+
+  // Going from the smallest to the largest leaves each group's rungs with the numbers it has.
+  for group in reverse cheapest_groups(parts, settings) {
+    if group.end > count {
+      charge(edit costs, :bulk, layout.rebuild_from(group.first))
+    } else if not group.is_kept {
+      charge(edit costs, :bulk, layout.rebuild_between(group.first, group.end))
+    }
+  }
+}
+
+fn rungs_fit<K: Owned, V: Owned, Index: Owned>(
+  rungs: [Rung<K, V, Index>],
+  settings: Settings,
+) -> Bool {
+  for number, rung in rungs {
+    if settings.has_too_many_dead(rung.dead, rung.size()) { return false }
+    if number > 0 and settings.level(rungs[number - 1].size()) <= settings.level(rung.size()) {
+      return false
+    }
+  }
+
+  true
 }
 
 // Does the builds that a subtracting query needs, apart from the buffer's.

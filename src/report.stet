@@ -20,7 +20,8 @@ pub data Costs {
   growth: Cost = Cost {},
   // Rebuilding a rung that had too many dead entries, and whatever was merged with it.
   max_dead_percent: Cost = Cost {},
-  // Whatever `put_all` and `compact` built, which is the caller's choice more than a setting's.
+  // Whatever `put_all`, `compact` and `change_settings` built, which is the caller's choice more
+  // than a setting's.
   bulk: Cost = Cost {},
   // Indexing a rung's dead entries, which only a subtracting query does.
   dead_indexes: Cost = Cost {},

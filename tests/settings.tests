@@ -1,0 +1,161 @@
+// Worked examples of changing a ladder's settings.
+import ladder { Cost, Costs, Entry, Ladder, RungReport, Settings }
+
+// The index is the sum of the values.
+type Sums = Ladder<Int, Int, Int>
+
+fn add_up(entries: [Entry<Int, Int>]) -> Int { entries.sum(entry => entry.value) }
+
+const usual = Settings { buffer_size: 4, growth: 2, max_dead_percent: 25 }
+
+// Each range is loaded by one put_all, and each key is its own value.
+fn loaded(ranges: [(Int, Int)], settings: Settings = usual) -> Sums {
+  var ladder = Sums.new(add_up, settings)
+  for (first, last) in ranges {
+    ladder.put_all(List.filled_by(last - first + 1, n => (first + n, first + n)))
+  }
+
+  ladder
+}
+
+fn put_each(edit ladder: Sums, first: Int, last: Int) {
+  for key in first..=last { ladder.put(key, key) }
+}
+
+fn sum(edit ladder: Sums) -> Int {
+  ladder.subtracting_query(0, (total, _) => total, (a, b) => a + b, (a, b) => a - b)
+}
+
+// The rungs' sizes, and the buffer's.
+fn shape(ladder: Sums) -> (List<Size>, Size) {
+  report = ladder.report()
+  (report.rungs.map(rung => rung.size), report.buffered)
+}
+
+fn builds_of(sizes: [Int]) -> Cost {
+  Cost { builds: sizes.size, entries: sizes.sum(), largest: sizes.max() else 0 }
+}
+
+const just_the_load = Costs { bulk: builds_of([20]) }
+
+test "a higher dead limit puts off a rebuild" {
+  var ladder = loaded([(1, 20)])
+  for key in 1..=5 { ladder.remove(key) }
+  ladder.change_settings(Settings { ..ladder.settings, max_dead_percent: 50 })
+  expect ladder.settings == Settings { ..usual, max_dead_percent: 50 }
+  for key in 6..=10 { ladder.remove(key) }
+  expect ladder.report().costs == just_the_load
+  expect ladder.report().rungs == [RungReport { size: 20, dead: 10 }]
+  ladder.remove(11)
+  expect ladder.report().rungs == [RungReport { size: 9, dead: 0 }]
+  expect ladder.report().costs == Costs { ..just_the_load, max_dead_percent: builds_of([9]) }
+  expect "{ladder.report()}".lines().any(line => {
+    line.words().list().starts_with(["max_dead_percent", "50", "1", "9", "9"])
+  })
+}
+
+test "a larger buffer fills later" {
+  var ladder = loaded([(1, 20)])
+  put_each(edit ladder, 21, 23)
+  ladder.change_settings(Settings { ..usual, buffer_size: 8 })
+  put_each(edit ladder, 24, 27)
+  expect ladder.report().costs == just_the_load and shape(ladder) == ([20], 7)
+  ladder.put(28, 28)
+  expect shape(ladder) == ([20, 8], 0)
+  expect ladder.report().costs == Costs { ..just_the_load, buffer_size: builds_of([8]) }
+}
+
+test "a buffer that's full by the new size becomes a rung, and the call isn't a change" {
+  var ladder = loaded([(1, 20)])
+  put_each(edit ladder, 21, 23)
+  ladder.change_settings(Settings { ..usual, buffer_size: 2 })
+  expect shape(ladder) == ([20, 3], 0)
+  expect ladder.report().costs == Costs { bulk: builds_of([20, 3]) }
+  expect "{ladder.report()}".starts_with("23 keys after 23 changes\n")
+}
+
+test "a new growth decides the later merges" {
+  var ladder = loaded([(1, 20)])
+  ladder.change_settings(Settings { ..usual, growth: 4 })
+  put_each(edit ladder, 21, 32)
+  expect shape(ladder) == ([20, 12], 0) and ladder.report().costs.growth == builds_of([8, 12])
+}
+
+test "the indexes of the buffer and of the dead are kept" {
+  var ladder = loaded([(1, 20)])
+  ladder.remove(3)
+  ladder.put(5, 100)
+  expect sum(edit ladder) == 302
+  report = ladder.report()
+  ladder.change_settings(usual)
+  expect ladder.report() == report
+  ladder.change_settings(Settings { ..usual, buffer_size: 8, max_dead_percent: 50 })
+  expect sum(edit ladder) == 302 and ladder.report().costs == report.costs
+}
+
+test "an empty ladder with new settings acts as one that was made with them" {
+  settings = Settings { buffer_size: 2, growth: 3, max_dead_percent: 0 }
+  var ladders = [loaded([]), loaded([], settings)]
+  ladders[0].change_settings(settings)
+  for edit ladder in ladders {
+    put_each(edit ladder, 1, 30)
+    ladder.remove(4)
+    ladder.remove(29)
+  }
+
+  expect ladders[0].report() == ladders[1].report()
+}
+
+test "a full buffer takes in the rungs that it always would" {
+  var ladder = loaded([(1, 40), (41, 48), (49, 52)])
+  put_each(edit ladder, 53, 55)
+  ladder.change_settings(Settings { ..usual, buffer_size: 3 })
+  expect shape(ladder) == ([40, 15], 0)
+  expect ladder.report().costs == Costs { bulk: builds_of([40, 8, 4, 15]) }
+}
+
+test "a lower dead limit rebuilds just the rungs that are past it" {
+  var ladder = loaded([(1, 40), (41, 60), (61, 70)])
+  ladder.put(71, 71)
+  for key in [1, 2, 3, 41, 61] { ladder.remove(key) }
+  expect sum(edit ladder) == 2448
+  costs = ladder.report().costs
+  ladder.change_settings(Settings { ..usual, max_dead_percent: 5 })
+  expect shape(ladder) == ([37, 20, 9], 1) and sum(edit ladder) == 2448
+  expect ladder.report().costs == Costs { ..costs, bulk: builds_of([40, 20, 10, 37, 9]) }
+}
+
+test "rungs that come to share a level are merged, and the others are kept" {
+  var ladder = loaded([(1, 100), (101, 140), (141, 160), (161, 164)])
+  ladder.change_settings(Settings { ..usual, growth: 4 })
+  expect shape(ladder) == ([100, 60, 4], 0)
+  ladder.change_settings(usual)
+  expect ladder.report().costs == Costs { bulk: builds_of([100, 40, 20, 4, 60]) }
+}
+
+test "indexes of the dead that come to share a level are left for the next sum to build" {
+  var ladder = loaded([(1, 100)])
+  for key in 1..=15 {
+    ladder.remove(key)
+    _ = sum(edit ladder)
+  }
+
+  // They have 8, 4, 2 and 1 entries, and levels now begin at 8 and 64.
+  costs = ladder.report().costs
+  ladder.change_settings(Settings { ..usual, growth: 8 })
+  expect ladder.report().costs == costs and sum(edit ladder) == 4930
+  expect ladder.report().costs.dead_indexes.entries == costs.dead_indexes.entries + 7
+}
+
+unique type Voucher { cents: Int }
+
+fn count_vouchers(entries: [Entry<Int, Voucher>]) -> Size { entries.size }
+
+test "values that can't be copied come through every kind of rebuild" {
+  var ladder = Ladder<Int, Voucher, Size>.new(count_vouchers, usual)
+  for key in 0..63 { ladder.put(key, Voucher { cents: key }) }
+  ladder.remove(0)
+  ladder.change_settings(Settings { buffer_size: 1, growth: 4, max_dead_percent: 0 })
+  expect ladder.size() == 62 and ladder.report().costs.bulk.builds > 1
+  for key in 1..63 { expect ladder.get(key)?.cents == key }
+}
