@@ -17,6 +17,7 @@ type Step =
   | compact
   | query
   | subtracting_query
+  | change_settings(Settings)
 
 // Steps give keys and values as numbers, which `item` turns into the type that's being tested.
 type Pair<T: Key + Copy + Owned> { ladder: Copies<T>, item: fn(Int) -> T, model: Map<T, T> = Map() }
@@ -43,6 +44,11 @@ fn Pair.put_all(edit self, numbers: [(Int, Int)]) {
 
 fn Pair.remove(edit self, key: Int) {
   expect @ladder.remove(@item(key)) == (@model.swap_remove(@item(key)) is not none)
+}
+
+fn Pair.change_settings(edit self, settings: Settings) {
+  @ladder.change_settings(settings)
+  expect @ladder.settings == settings
 }
 
 // This is a step of its own, so that any number of changes can come between two queries.
@@ -154,6 +160,7 @@ fn Pair.follow(edit self, steps: [Step]) {
       :compact => @ladder.compact()
       :query => @query()
       :subtracting_query => @subtracting_query()
+      :change_settings(settings) => @change_settings(settings)
     }
 
     @check(12)
@@ -167,8 +174,8 @@ test "a ladder agrees with a Map, whatever its settings" (settings: Settings, st
 }
 
 // Generated lists of steps are too short to make a tall ladder.
-fn Pair.grow_churn_and_shrink(edit self) {
-  var rng = random.new(1), subtractions = random.new(7)
+fn Pair.grow_churn_and_shrink(edit self, chance_of_new_settings: F64 = 0.0) {
+  var rng = random.new(1), subtractions = random.new(7), tuning = random.new(10)
   for chance_of_put in [0.95, 0.5, 0.05] {
     for value in 0..400 {
       key = rng.below(150)
@@ -178,6 +185,14 @@ fn Pair.grow_churn_and_shrink(edit self) {
       }
 
       if rng.chance(0.005) { @ladder.compact() }
+      if tuning.chance(chance_of_new_settings) {
+        @change_settings(Settings {
+          buffer_size: 1 + tuning.below(8),
+          growth: 2 + tuning.below(4),
+          max_dead_percent: [0, 10, 25, 50, 90, 100][tuning.below(6)],
+        })
+      }
+
       if rng.chance(0.5) { @query() }
       if subtractions.chance(0.3) { @subtracting_query() }
       @check(150)
@@ -200,4 +215,11 @@ test "so does a ladder whose keys and values own memory" {
   settings = Settings { buffer_size: each(1, 8), max_dead_percent: each(0, 25, 100) }
   var pair = Pair<Text>.new(as_text, settings)
   pair.grow_churn_and_shrink()
+}
+
+test "so does a ladder whose settings keep changing" {
+  chance = each(0.02, 0.1, 0.5)
+  var numbers = Pair<Int>.new(as_int, Settings {}), texts = Pair<Text>.new(as_text, Settings {})
+  numbers.grow_churn_and_shrink(chance)
+  texts.grow_churn_and_shrink(chance)
 }

@@ -153,12 +153,87 @@ fn Model.index_dead(edit self) {
   }
 }
 
+// What a ladder's rungs could become for new settings, and the sizes of the builds that takes.
+type Way { rungs: List<ModelRung> = [], builds: List<Size> = [] }
+
+// Every way to keep these rungs, or rebuild them alone or with their neighbors, that leaves each
+// within the dead limit and on a higher level than the next.
+fn Model.ways(self, rungs: [ModelRung], can_keep_last: Bool = true) -> List<Way> {
+  last = rungs.last() else return [Way {}]
+  var ways = List<Way>()
+  if can_keep_last
+      and (last.size - last.live.size) * 100 <= last.size * @settings.max_dead_percent {
+    for way in @ways(rungs[..rungs.size - 1]) {
+      ways.push(Way { ..way, rungs: way.rungs + [last] })
+    }
+  }
+
+  for first in 0..rungs.size {
+    live = rungs[first..].flat_map(rung => rung.live)
+    for way in @ways(rungs[..first]) {
+      ways.push(
+        if live.is_empty() {
+          way
+        } else {
+          Way {
+            rungs: way.rungs + [ModelRung { size: live.size, live }],
+            builds: way.builds + [live.size],
+          }
+        }
+      )
+    }
+  }
+
+  ways.filter(way => {
+    way.rungs is not [.., larger, smaller] or @level(larger.size) > @level(smaller.size)
+  })
+}
+
+// Ways can tie, so of the best it takes the one that has left the rungs that were seen, if any has.
+fn Model.change_settings(edit self, settings: Settings, seen: [RungReport]) {
+  @settings = settings
+  is_full = @buffer.size >= settings.buffer_size
+  if is_full {
+    var live = replace(edit @buffer, [])
+    while @rungs.last() is some(last) and @level(live.size) >= @level(last.size) {
+      live.extend(last.live)
+      _ = @rungs.pop()
+    }
+
+    @rungs.push(ModelRung { size: live.size, live })
+  }
+
+  best = @ways(@rungs, can_keep_last: not is_full).min_by(way => {
+    (way.builds.sum(), -way.rungs.size, describe(way.rungs) != seen)
+  }) else panic("they can always be built as one")
+
+  for size in best.builds { add_build(edit @costs.bulk, size) }
+  @rungs = best.rungs.map(rung => ModelRung {
+    ..rung,
+    dead_index_sizes: @while_descending(rung.dead_index_sizes),
+  })
+}
+
+fn Model.while_descending(self, dead_index_sizes: [Size]) -> List<Size> {
+  var kept = List<Size>()
+  for size in dead_index_sizes {
+    if kept.last() is some(last) and @level_from(1, size) >= @level_from(1, last) { break }
+    kept.push(size)
+  }
+
+  kept
+}
+
+fn describe(rungs: [ModelRung]) -> List<RungReport> {
+  rungs.map(rung => RungReport { size: rung.size, dead: rung.size - rung.live.size })
+}
+
 fn Model.report(self) -> Report {
   Report {
     settings: @settings,
     keys: @keys().size,
     buffered: @buffer.size,
-    rungs: @rungs.map(rung => RungReport { size: rung.size, dead: rung.size - rung.live.size }),
+    rungs: describe(@rungs),
     changes: @changes,
     costs: @costs,
   }
@@ -173,8 +248,9 @@ type Step =
   | compact
   | query
   | subtracting_query
+  | change_settings(Settings)
 
-fn Model.follow(edit self, step: Step) {
+fn Model.follow(edit self, step: Step, seen: [RungReport]) {
   match step {
     :put(key) => {
       @add(key)
@@ -206,6 +282,7 @@ fn Model.follow(edit self, step: Step) {
       @index_buffer()
       @index_dead()
     }
+    :change_settings(settings) => @change_settings(settings, seen)
   }
 }
 
@@ -221,9 +298,10 @@ fn expect_same_reports(settings: Settings, steps: [Step]) {
       :compact => ladder.compact()
       :query => _ = ladder.query(0, (size, _) => size, max)
       :subtracting_query => _ = ladder.subtracting_query(0, (size, _) => size, max, max)
+      :change_settings(new) => ladder.change_settings(new)
     }
 
-    model.follow(step)
+    model.follow(step, ladder.report().rungs)
     expect ladder.report() == model.report()
   }
 }
@@ -257,4 +335,43 @@ test "the report is the model's as a ladder grows, churns and shrinks" {
   }
 
   expect_same_reports(settings, steps)
+}
+
+fn random_settings(edit rng: random.Rng) -> Settings {
+  Settings {
+    buffer_size: 1 + rng.below(8),
+    growth: 2 + rng.below(4),
+    max_dead_percent: [0, 10, 25, 50, 90, 100][rng.below(6)],
+  }
+}
+
+test "the report is the model's as the settings keep changing" {
+  chance = each(0.02, 0.1, 0.5)
+  var rng = random.new(each(0..4)), steps = List<Step>()
+  for chance_of_put in [0.95, 0.5, 0.05] {
+    for _ in 0..500 {
+      steps.push(random_step(edit rng, chance_of_put))
+      if rng.chance(0.25) { steps.push(:subtracting_query) }
+      if rng.chance(chance) { steps.push(:change_settings(random_settings(edit rng))) }
+    }
+  }
+
+  expect_same_reports(Settings {}, steps)
+}
+
+// A ladder whose settings keep changing seldom gets tall, or has many dead in several rungs.
+test "the report is the model's when a tall ladder with many dead gets new settings" {
+  var rng = random.new(each(0..300)), steps = List<Step>()
+  count = 100 + rng.below(50)
+  for key in 0..count { steps.push(:put(key)) }
+  for _ in 0..rng.below(5) {
+    first = rng.below(count)
+    for key in first..first + rng.below(count - first + 1) {
+      if rng.chance(0.9) { steps.push(:remove(key)) }
+      if rng.chance(0.3) { steps.push(:subtracting_query) }
+    }
+  }
+
+  steps.extend([:query, :change_settings(random_settings(edit rng)), :subtracting_query])
+  expect_same_reports(Settings { buffer_size: 1 + rng.below(4), max_dead_percent: 100 }, steps)
 }
