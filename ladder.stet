@@ -173,6 +173,33 @@ pub fn Ladder.compact(edit self) {
 // now on one level. What it builds is charged to `costs.bulk`. This isn't counted as a change, and
 // the report's counts run on, so take the difference of two reports to see what new settings cost.
 pub fn Ladder.change_settings(edit self, settings: Settings) {
+  claim every key: K { identical(@get(key), (old self).get(key)) }
+  claim @size() == (old self).size()
+  claim @settings == settings and @changes == old @changes
+  claim if settings == old @settings { identical(self, old self) }
+  claim counts_each_build(old @layout, @layout, old @costs, @costs)
+  claim spares_others(old @costs, @costs, :bulk)
+  claim @costs.bulk.builds <= (old @costs).bulk.builds + (old @layout.rungs).size + 1
+  claim @costs.bulk.entries <= (old @costs).bulk.entries + (old @layout).live_from(0)
+
+  // A full buffer becomes a rung, and any other is left alone, with its index.
+  claim if (old @layout).buffer().size >= settings.buffer_size {
+    @layout.buffer().is_empty()
+  } else {
+    identical(@layout.buffer(), (old @layout).buffer())
+      and identical(@layout.buffer_index, old @layout.buffer_index)
+  }
+
+  // If the ladder already fits, it keeps every rung's index, and with the same growth, those of the
+  // dead.
+  claim if (old @layout).buffer().size < settings.buffer_size
+      and levels_descend(old @layout.rungs, settings)
+      and not any_too_dead(old @layout.rungs, settings) {
+    @costs == old @costs
+      and differ_only_in_dead_indexes(@layout.rungs, old @layout.rungs)
+      and (settings.growth != old @settings.growth or identical(@layout.rungs, old @layout.rungs))
+  }
+
   if settings == @settings { return }
   @settings = settings
   @layout.set_growth(settings.growth)

@@ -148,16 +148,23 @@ pub type Edit =
   | compact
   | query
   | subtracting_query
+  | change_settings(Settings)
 
 pub fn Watched.apply(edit self, call: Edit) {
   // A call does at most one build, except that with a dead limit of 0 a put may do two, and a
-  // put_all more. A subtracting query may do one for each rung, and one for the buffer. `succeeds`
-  // makes these about the count when it returns.
-  claim if succeeds and @ladder.settings.max_dead_percent > 0 and call is not :subtracting_query {
+  // put_all more. A subtracting query, or a change of settings, may do one for each rung, and one
+  // for the buffer. `succeeds` makes these about the count when it returns.
+  claim if succeeds
+      and @ladder.settings.max_dead_percent > 0
+      and call is not :subtracting_query
+      and call is not :change_settings(_) {
     Built<Int, Int, Listed>.new.calls.size <= 1
   }
 
-  claim if succeeds and call is not :put_all(_) and call is not :subtracting_query {
+  claim if succeeds
+      and call is not :put_all(_)
+      and call is not :subtracting_query
+      and call is not :change_settings(_) {
     Built<Int, Int, Listed>.new.calls.size <= 1 + Int(call is :put(_, _))
   }
 
@@ -165,7 +172,11 @@ pub fn Watched.apply(edit self, call: Edit) {
     Built<Int, Int, Listed>.new.calls.size <= @ladder.layout.rungs.size + 1
   }
 
-  // No other call builds an index of the dead.
+  claim if succeeds and call is :change_settings(_) {
+    Built<Int, Int, Listed>.new.calls.size <= (old @ladder.layout.rungs).size + 1
+  }
+
+  // Only a subtracting query builds an index of the dead.
   claim call is :subtracting_query or @ladder.costs.dead_indexes == (old @ladder.costs).dead_indexes
 
   // Each build is of a list that isn't empty and has no key twice.
@@ -185,6 +196,7 @@ pub fn Watched.apply(edit self, call: Edit) {
     :compact => @ladder.compact()
     :query => _ = @ladder.query(0, (_, _) => 0, max)
     :subtracting_query => _ = @ladder.subtracting_query(0, (_, _) => 0, max, max)
+    :change_settings(settings) => @ladder.change_settings(settings)
   }
 }
 

@@ -98,6 +98,9 @@ pub fn DeadIndexes.catch_up<K: Key + Copy + Owned, V: Copy + Owned, Index: Owned
 // Frees the first index that isn't on a lower level than the one before it, and those after it.
 // Their entries wait for the next `catch_up`, since only a subtracting query may index them.
 pub fn DeadIndexes.fit_to(edit self, growth: Growth) {
+  claim @is_cut_from(old self) and has_one_on_each_level(@indexes, growth)
+  claim if has_one_on_each_level(old @indexes, growth) { identical(self, old self) }
+
   for number in 1..@indexes.size {
     if level(@indexes[number - 1].size(), growth) <= level(@indexes[number].size(), growth) {
       @copies.truncate(@indexes[number].start)
@@ -147,9 +150,25 @@ pub spec fn DeadIndexes.is_true_to<K: Key + Owned, V: Owned, Index: Owned>(
       @positions[i] < entries.size and identical(entry, entries[@positions[i]])
     })
     and (every index in @indexes { builder.has_made(index.built) })
-    and every i in 1..@indexes.size {
-      level(@indexes[i - 1].size(), growth) > level(@indexes[i].size(), growth)
-    }
+    and has_one_on_each_level(@indexes, growth)
+}
+
+pub spec fn has_one_on_each_level<K: Owned, V: Owned, Index: Owned>(
+  indexes: [DeadIndex<K, V, Index>],
+  growth: Growth,
+) -> Bool {
+  every i in 1..indexes.size {
+    level(indexes[i - 1].size(), growth) > level(indexes[i].size(), growth)
+  }
+}
+
+// Whether this is `before`, less any number of its last indexes and their copies.
+pub spec fn DeadIndexes.is_cut_from(self, before: DeadIndexes<K, V, Index>) -> Bool {
+  @positions == before.positions
+    and @copies.size <= before.copies.size
+    and identical(@copies, before.copies[..@copies.size])
+    and @indexes.size <= before.indexes.size
+    and identical(@indexes, before.indexes[..@indexes.size])
 }
 
 pub spec fn DeadIndexes.has_noted(self, before: DeadIndexes<K, V, Index>, position: Int) -> Bool {

@@ -7,7 +7,7 @@
 // down and keep its index. This module can rebuild, but doesn't decide when to.
 
 import ./built { Builder, Built, is_fit_to_build }
-import ./dead { DeadIndexes, noting_a_death_keeps_it_true }
+import ./dead { DeadIndexes, has_one_on_each_level, noting_a_death_keeps_it_true }
 import ./schedule { Growth }
 import ./store { Entry, Store, live_count }
 import ./view { View }
@@ -178,8 +178,41 @@ pub fn Layout.index_dead<K: Key + Copy + Owned, V: Copy + Owned, Index: Owned>(
 
 // Frees the indexes of the dead that don't fit the new growth's levels. It builds nothing.
 pub fn Layout.set_growth(edit self, growth: Growth) {
+  claim @growth == growth
+  claim identical(@store, old @store) and identical(@buffer_index, old @buffer_index)
+  claim identical(@builder, old @builder) and identical(@built_sizes, old @built_sizes)
+  claim differ_only_in_dead_indexes(@rungs, old @rungs)
+  claim every number, rung in old @rungs {
+    if growth == old @growth or has_one_on_each_level(rung.dead_indexes.indexes, growth) {
+      identical(@rungs[number], rung)
+    }
+  }
+
+  spec before = self
+  for number in 0..@rungs.size {
+    invariant differ_only_in_dead_indexes(@rungs, before.rungs)
+    invariant every n, rung in @rungs {
+      was = before.rungs[n]
+      (if n < number { knows_its_dead(rung, @store.live, @builder, growth) })
+        and if n >= number
+            or growth == @growth
+            or has_one_on_each_level(was.dead_indexes.indexes, growth) {
+              identical(rung, was)
+            }
+    }
+
+    @rungs[number].dead_indexes.fit_to(growth)
+    proof a_cut_rung_knows_its_dead(
+      before.rungs[number],
+      @growth,
+      @rungs[number],
+      growth,
+      @store.live,
+      @builder,
+    )
+  }
+
   @growth = growth
-  for edit rung in @rungs { rung.dead_indexes.fit_to(growth) }
 }
 
 // The size of the rung that `rebuild_from(first)` would make.
@@ -407,6 +440,22 @@ proof fn a_moved_rung_knows_its_dead<K: Key + Owned, V: Owned, Index: Owned>(
   require is_moved(rung, was) and rung.end <= live.size
   require live[rung.start..rung.end] == was_live[was.start..was.end]
   claim knows_its_dead(rung, live, builder, growth)
+}
+
+proof fn a_cut_rung_knows_its_dead<K: Key + Owned, V: Owned, Index: Owned>(
+  was: Rung<K, V, Index>,
+  old_growth: Growth,
+  rung: Rung<K, V, Index>,
+  growth: Growth,
+  live: [Bool],
+  builder: Builder<K, V, Index>,
+) {
+  require knows_its_dead(was, live, builder, old_growth)
+  require rung.start == was.start and rung.end == was.end and identical(rung.built, was.built)
+  require rung.dead_indexes.is_cut_from(was.dead_indexes)
+  require has_one_on_each_level(rung.dead_indexes.indexes, growth)
+  claim knows_its_dead(rung, live, builder, growth)
+  claim has_one_on_each_level(was.dead_indexes.indexes, old_growth)
 }
 
 // Each rung still knows its dead, once the one that held the entry at `at` has noted its death.

@@ -20,15 +20,21 @@ type Plan { groups: List<Group> = [], end: Size = 0 }
 
 // Returns the groups, in order, that build the fewest entries and then leave the most rungs.
 pub fn cheapest_groups(parts: [Part], settings: Settings) -> List<Group> {
+  claim is_sound(result, parts.size, parts, settings)
+
   // For each group that a plan could end with, this has the cheapest plan that does.
   var plans: List<Plan> = [Plan {}]
   for last, part in parts {
+    invariant every plan in plans { is_sound(plan.groups, plan.end, parts, settings) }
+
     end = last + 1
     if part.can_stay {
       extend(edit plans, Group { first: last, end, size: part.size, is_kept: true }, settings)
     }
 
     for first in 0..end {
+      invariant every plan in plans { is_sound(plan.groups, plan.end, parts, settings) }
+
       size = parts[first..end].sum(each => each.live)
       extend(edit plans, Group { first, end, size, is_kept: false }, settings)
     }
@@ -47,7 +53,7 @@ fn extend(edit plans: List<Plan>, group: Group, settings: Settings) {
   plans.push(Plan { groups: before.groups + [group], end: group.end })
 }
 
-fn is_above(earlier: Group, later: Group, settings: Settings) -> Bool {
+pub fn is_above(earlier: Group, later: Group, settings: Settings) -> Bool {
   earlier.size == 0 or later.size == 0 or settings.level(earlier.size) > settings.level(later.size)
 }
 
@@ -56,4 +62,28 @@ fn cheapest(plans: [Plan], fits: fn(Plan) -> Bool) -> Plan? {
     entries = plan.groups.sum(group => if group.is_kept { 0 } else { group.size })
     (entries, -plan.groups.count(group => group.size > 0))
   })
+}
+
+// Whether groups cover the parts before `end`, in order, and leave each rung above the later ones.
+pub spec fn is_sound(groups: [Group], end: Int, parts: [Part], settings: Settings) -> Bool {
+  end == end_of(groups, groups.size) and every j, group in groups {
+    group.first == end_of(groups, j)
+      and is_made_of(group, parts)
+      and every i in 0..j { is_above(groups[i], group, settings) }
+  }
+}
+
+pub spec fn is_made_of(group: Group, parts: [Part]) -> Bool {
+  group.first < group.end <= parts.size
+    and if group.is_kept {
+      part = parts[group.first]
+      group.end == group.first + 1 and part.can_stay and group.size == part.size
+    } else {
+      group.size == parts[group.first..group.end].sum(part => part.live)
+    }
+}
+
+// Where the first `count` groups end.
+pub spec fn end_of(groups: [Group], count: Int) -> Int {
+  if 0 < count <= groups.size { groups[count - 1].end } else { 0 }
 }

@@ -4,7 +4,7 @@ import ./built { Built }
 import ./layout {
   Layout, Rung, built_once, differ_only_in_dead_indexes, is_moved, is_ready_to_subtract,
 }
-import ./plan { Part, cheapest_groups }
+import ./plan { Group, Part, cheapest_groups, end_of, is_above }
 import ./report { Cause, Costs, charge, is_charged_once, spares_others }
 import ./schedule { Settings, levels_grow_with_size }
 
@@ -422,39 +422,121 @@ pub fn refit<K: Key + Copy + Owned, V: Owned, Index: Owned>(
   edit costs: Costs,
   settings: Settings,
 ) {
-  is_full = layout.buffer().size >= settings.buffer_size
-  if not is_full and rungs_fit(layout.rungs, settings) { return }
-  count = if is_full {
-    first_to_absorb(layout, settings, layout.rungs.size)
+  spec before = old layout
+  claim layout.store.has_same_contents(before.store)
+  claim layout.buffer().size < settings.buffer_size
+  claim levels_descend(layout.rungs, settings) and not any_too_dead(layout.rungs, settings)
+  claim counts_each_build(before, layout, old costs, costs)
+  claim spares_others(old costs, costs, :bulk)
+  claim costs.bulk.builds <= (old costs).bulk.builds + before.rungs.size + 1
+  claim costs.bulk.entries <= (old costs).bulk.entries + before.live_from(0)
+  claim if before.buffer().size < settings.buffer_size {
+    identical(layout.buffer(), before.buffer())
+      and identical(layout.buffer_index, before.buffer_index)
   } else {
-    layout.rungs.size
+    layout.buffer().is_empty()
   }
 
-  var parts = layout.rungs[..count].map(rung => Part {
+  claim if before.buffer().size < settings.buffer_size
+      and levels_descend(before.rungs, settings)
+      and not any_too_dead(before.rungs, settings) {
+    identical(layout, before) and costs == old costs
+  }
+
+  is_full = layout.buffer().size >= settings.buffer_size
+  if not is_full and rungs_fit(layout.rungs, settings) { return }
+  parts = parts_of(layout, settings)
+  groups = cheapest_groups(parts, settings)
+  rung_count = parts.size - Int(is_full)
+
+  // Going from the smallest to the largest leaves each group's rungs with the numbers it has.
+  spec start = layout
+  for at, group in reverse groups {
+    invariant layout.store.has_same_contents(start.store)
+    invariant counts_each_build(start, layout, old costs, costs)
+    invariant spares_others(old costs, costs, :bulk)
+    invariant costs.bulk.builds <= (old costs).bulk.builds + parts.size - end_of(groups, at)
+    invariant if not is_full {
+      identical(layout.buffer(), start.buffer())
+        and identical(layout.buffer_index, start.buffer_index)
+    }
+
+    invariant if is_full and at == groups.size {
+      identical(layout, start) and costs == old costs
+    } else {
+      left = end_of(groups, at)
+      left <= rung_count
+        and left <= layout.rungs.size
+        and identical(layout.rungs[..left], start.rungs[..left])
+        and (every n in 0..=left { layout.live_from(n) == start.live_from(n) })
+        and costs.bulk.entries <= (old costs).bulk.entries + start.live_from(left)
+        and (not is_full or layout.buffer().is_empty())
+        and fit_below(groups[..at], layout.rungs[left..], settings)
+    }
+
+    proof live_in_parts(start, parts[..rung_count], group.first, min(group.end, rung_count))
+    spec later = if group.end > rung_count { layout.rungs[..0] } else { layout.rungs[group.end..] }
+    prove group.first == end_of(groups, at) and group.end == end_of(groups, at + 1)
+    prove (group.end > rung_count) == (is_full and at + 1 == groups.size)
+    prove if not group.is_kept {
+      group.size
+        == start.live_from(group.first)
+          - if group.end > rung_count { 0 } else { start.live_from(group.end) }
+    }
+
+    if group.end > rung_count {
+      charge(edit costs, :bulk, layout.rebuild_from(group.first))
+    } else if not group.is_kept {
+      charge(edit costs, :bulk, layout.rebuild_between(group.first, group.end))
+    }
+
+    proof one_more_fits(groups, at, later, layout.rungs[group.first..], settings)
+  }
+}
+
+// A part for each rung, except that a full buffer and the rungs that it absorbs make one.
+fn parts_of<K: Key + Copy + Owned, V: Owned, Index: Owned>(
+  layout: Layout<K, V, Index>,
+  settings: Settings,
+) -> List<Part> {
+  claim {
+    is_full = layout.buffer().size >= settings.buffer_size
+    count = result.size - Int(is_full)
+    0 <= count <= layout.rungs.size
+      and (every n, rung in layout.rungs[..count] {
+        result[n].size == rung.size()
+          and result[n].live == rung.live()
+          and result[n].can_stay == not settings.has_too_many_dead(rung.dead, rung.size())
+      })
+      and if is_full {
+        result[count].live == layout.live_from(count) and not result[count].can_stay
+      } else {
+        count == layout.rungs.size
+      }
+  }
+
+  var parts = layout.rungs.map(rung => Part {
     size: rung.size(),
     live: rung.live(),
     can_stay: not settings.has_too_many_dead(rung.dead, rung.size()),
   })
 
-  if is_full {
-    live = layout.live_from(count)
+  if layout.buffer().size >= settings.buffer_size {
+    first = first_to_absorb(layout, settings, layout.rungs.size)
+    live = layout.live_from(first)
+    parts.truncate(first)
     parts.push(Part { size: live, live, can_stay: false })
   }
 
-  // Going from the smallest to the largest leaves each group's rungs with the numbers it has.
-  for group in reverse cheapest_groups(parts, settings) {
-    if group.end > count {
-      charge(edit costs, :bulk, layout.rebuild_from(group.first))
-    } else if not group.is_kept {
-      charge(edit costs, :bulk, layout.rebuild_between(group.first, group.end))
-    }
-  }
+  parts
 }
 
 fn rungs_fit<K: Owned, V: Owned, Index: Owned>(
   rungs: [Rung<K, V, Index>],
   settings: Settings,
 ) -> Bool {
+  claim result == (levels_descend(rungs, settings) and not any_too_dead(rungs, settings))
+
   for number, rung in rungs {
     if settings.has_too_many_dead(rung.dead, rung.size()) { return false }
     if number > 0 and settings.level(rungs[number - 1].size()) <= settings.level(rung.size()) {
@@ -571,7 +653,6 @@ pub spec fn counts_each_build<K: Key + Copy + Owned, V: Owned, Index: Owned>(
   builds = Built<K, V, Index>.new.calls.size
   entries = after.built_sizes.sum() - before.built_sizes.sum()
   identical(after.builder, before.builder)
-    and after.growth == before.growth
     and (builds > 0 or costs == old_costs)
     and costs.builds_in_all() == old_costs.builds_in_all() + builds
     and costs.entries_in_all() == old_costs.entries_in_all() + entries
@@ -599,6 +680,53 @@ pub spec fn buffer_payer<K: Owned, V: Owned, Index: Owned>(
   if not (settings.buffer_size <= size <= 1 << 56) { return none }
   last = rungs.last() else return :buffer
   if settings.level(last.size()) <= settings.level(size) { :merge } else { :buffer }
+}
+
+// Whether these rungs fit the settings, and would go on fitting with the groups' rungs before them.
+spec fn fit_below<K: Owned, V: Owned, Index: Owned>(
+  groups: [Group],
+  rungs: [Rung<K, V, Index>],
+  settings: Settings,
+) -> Bool {
+  levels_descend(rungs, settings)
+    and not any_too_dead(rungs, settings)
+    and (rungs.is_empty() or every group in groups {
+      group.size == 0 or settings.level(group.size) > settings.level(rungs[0].size())
+    })
+}
+
+proof fn one_more_fits<K: Owned, V: Owned, Index: Owned>(
+  groups: [Group],
+  at: Int,
+  later: [Rung<K, V, Index>],
+  rungs: [Rung<K, V, Index>],
+  settings: Settings,
+) {
+  require 0 <= at < groups.size and fit_below(groups[..=at], later, settings)
+  require every i in 0..at { is_above(groups[i], groups[at], settings) }
+  require rungs.size == later.size + Int(groups[at].size > 0)
+  require every i, rung in later {
+    rungs[rungs.size - later.size + i].size() == rung.size()
+      and rungs[rungs.size - later.size + i].dead == rung.dead
+  }
+
+  require groups[at].size == 0
+    or (rungs[0].size() == groups[at].size
+      and not settings.has_too_many_dead(rungs[0].dead, rungs[0].size()))
+  claim fit_below(groups[..at], rungs, settings)
+}
+
+proof fn live_in_parts<K: Key + Copy + Owned, V: Owned, Index: Owned>(
+  layout: Layout<K, V, Index>,
+  parts: [Part],
+  first: Int,
+  end: Int,
+) {
+  require 0 <= first <= end <= parts.size <= layout.rungs.size
+  require every n, part in parts { part.live == layout.rungs[n].live() }
+  claim parts[first..end].sum(part => part.live) == layout.live_from(first) - layout.live_from(end)
+
+  if first < end { live_in_parts(layout, parts, first, end - 1) }
 }
 
 proof fn moved_rungs_are_kept<K: Owned, V: Owned, Index: Owned>(
