@@ -481,10 +481,8 @@ proof fn a_death_is_known<K: Key + Copy + Owned, V: Owned, Index: Owned>(
     knows_its_dead(rung, live, before.builder, before.growth)
   } by {
     was_live = before.store.live[rung.start..rung.end]
-    prove rung.end <= before.buffer_start()
     prove knows_its_dead(before.rungs[number], before.store.live, before.builder, before.growth)
     if rung.start <= at < rung.end {
-      prove live[rung.start..rung.end] == was_live.with_item_at(at - rung.start, false)
       noting_a_death_keeps_it_true(
         before.rungs[number].dead_indexes,
         rung.dead_indexes,
