@@ -22,7 +22,6 @@ type Plan { groups: List<Group> = [], end: Size = 0 }
 pub fn cheapest_groups(parts: [Part], settings: Settings) -> List<Group> {
   claim is_sound(result, parts.size, parts, settings)
 
-  // For each group that a plan could end with, this has the cheapest plan that does.
   var plans: List<Plan> = [Plan {}]
   for last, part in parts {
     invariant every plan in plans { is_sound(plan.groups, plan.end, parts, settings) }
@@ -36,32 +35,34 @@ pub fn cheapest_groups(parts: [Part], settings: Settings) -> List<Group> {
       invariant every plan in plans { is_sound(plan.groups, plan.end, parts, settings) }
 
       size = parts[first..end].sum(each => each.live)
+      if size == 0 and first < last { continue }  // Parts with nothing live can go one at a time.
       extend(edit plans, Group { first, end, size, is_kept: false }, settings)
     }
   }
 
-  best = cheapest(plans, plan => plan.end == parts.size) else panic("one group of them all fits")
+  plans.retain(plan => plan.end == parts.size)
+  best = plans.min_by(cost) else panic("building them all as one always fits")
   best.groups
 }
 
-// Adds the cheapest plan that ends with this group, if any of the plans so far can go before it.
+// Adds the plans that end with this group and are worth going on with.
 fn extend(edit plans: List<Plan>, group: Group, settings: Settings) {
-  before = cheapest(plans, plan => {
+  var before = plans.filter(plan => {
     plan.end == group.first and plan.groups.all(earlier => is_above(earlier, group, settings))
-  }) else return
+  })
 
-  plans.push(Plan { groups: before.groups + [group], end: group.end })
+  // What can follow a plan depends only on its last rung. If this is that, the cheapest will do.
+  if group.size > 0 and before.min_by(cost) is some(cheapest) { before = [cheapest] }
+  plans.append(before.map(plan => Plan { groups: plan.groups + [group], end: group.end }))
 }
 
 pub fn is_above(earlier: Group, later: Group, settings: Settings) -> Bool {
   earlier.size == 0 or later.size == 0 or settings.level(earlier.size) > settings.level(later.size)
 }
 
-fn cheapest(plans: [Plan], fits: fn(Plan) -> Bool) -> Plan? {
-  plans.filter(fits).min_by(plan => {
-    entries = plan.groups.sum(group => if group.is_kept { 0 } else { group.size })
-    (entries, -plan.groups.count(group => group.size > 0))
-  })
+fn cost(plan: Plan) -> (Int, Int) {
+  entries = plan.groups.sum(group => if group.is_kept { 0 } else { group.size })
+  (entries, -plan.groups.count(group => group.size > 0))
 }
 
 // Whether groups cover the parts before `end`, in order, and leave each rung above the later ones.

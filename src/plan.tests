@@ -43,3 +43,16 @@ test "the tallest ladder there could be is planned" {
   expect cheapest_groups(parts, Settings { buffer_size: 4 }).all(group => group.is_kept)
   expect outcome(parts, growth: Int.max_value()) == "[{(1 << 56) - 4}]"
 }
+
+// With a growth of 5, levels begin at 20 and 100. The cheapest way to fit the first three is to
+// shed the 41 to 6, but then the last couldn't stay.
+test "the rungs on both sides of one that goes are planned together" {
+  sparse = Part { size: 41, live: 6, can_stay: true }
+  parts = [clean(176), clean(98), sparse, too_dead(17, 0), clean(15)]
+  expect outcome(parts, growth: 5) == "[274] 41 15"
+}
+
+test "a run of rungs with nothing live doesn't multiply the plans" {
+  parts = List.filled_by(40, n => Part { size: 1 << (42 - n), live: 0, can_stay: true })
+  expect outcome(parts, growth: Int.max_value()).words().count() == 1
+}

@@ -449,7 +449,7 @@ pub fn refit<K: Key + Copy + Owned, V: Owned, Index: Owned>(
   groups = cheapest_groups(parts, settings)
   rung_count = parts.size - Int(is_full)
 
-  // Going from the smallest to the largest leaves each group's rungs with the numbers it has.
+  // Going from the smallest to the largest means that no build renumbers the rungs still to do.
   spec start = layout
   for at, group in reverse groups {
     invariant layout.store.has_same_contents(start.store)
