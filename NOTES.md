@@ -32,7 +32,7 @@
 - Answers are combined in order, from the largest rung to the buffer. A ladder with no keys returns `empty` without asking anything, even if it still has dead entries.
 - A subtracting query takes each index of a rung's dead away from that rung's answer, largest first, and only then combines what's left. It doesn't ask a rung with nothing live, or index its dead.
 - A subtracting query does all of its builds before it asks anything, so they're kept and counted even if one of my functions fails. It builds at most one index for each rung, and one for the buffer.
-- Indexes of the dead are kept, so asking again with no change builds nothing. They're freed, with their copies of dead values, when their own rung is rebuilt or goes, and no sooner unless they're merged or a new growth puts two on one level.
+- Indexes of the dead are kept, so asking again with no change, and the same settings, builds nothing. They're freed, with their copies of dead values, when their own rung is rebuilt or goes, and no sooner unless they're merged or a new growth puts two on one level.
 - The report is about the three settings of one ladder, and charges every build to the one that called for it. Indexes of the dead have a row of their own, which counts in the total and is only printed once it has a build. Its counts run on through `change_settings`, which isn't counted as a change, and whose builds are all charged to "put_all and compact".
 - `query` builds a small index of the buffer, and keeps it until the buffer changes. That's why `query` edits the ladder. A subtracting query shares that index, and charges it in the same way. `visit` only reads it, and takes a function that scans the buffer.
 - `change_settings` builds nothing if the buffer isn't full by the new size, no rung is past the new dead limit, and each rung is still on a higher level than the next. Giving it the settings that the ladder has does nothing.

@@ -79,7 +79,7 @@ Your asking function gets an index, and the list of entries that it was built fr
 
 With a million scores, a change and a rank took about 2.0 µs on one machine, where a change and a plain search took 1.3 µs. Each change added about 9 entries to the builds for the dead. To measure it, run `stet build test/leaderboard.stet -o tmp/leaderboard && tmp/leaderboard`.
 
-Indexes of the dead are only built by this query, and are kept, so asking again with no change builds nothing. They merge as rungs do, with at most one on each level, where level n begins at growth^n entries. They hold a copy of each dead entry, and are freed when their rung is rebuilt or goes. The report charges them to `costs.dead_indexes`, and prints that as "indexes of the dead" once it has a build. Changes build and charge the same whether or not you use this query.
+Indexes of the dead are only built by this query, and are kept, so asking again with no change builds nothing. They merge as rungs do, with at most one on each level, where level n begins at growth^n entries. They hold a copy of each dead entry, and are freed when their rung is rebuilt or goes, or when a [new `growth`](#changing-the-settings) leaves them no level. The report charges them to `costs.dead_indexes`, and prints that as "indexes of the dead" once it has a build. Changes build and charge the same whether or not you use this query.
 
 ## Calls
 | Call | What it does |
@@ -93,6 +93,7 @@ Indexes of the dead are only built by this query, and are kept, so asking again 
 | `subtracting_query(empty, ask, combine, subtract)` | Asks each rung and the buffer, and subtracts the answers for the dead. It edits the ladder, only to keep indexes of the buffer and of the dead. |
 | `visit(edit state, search, scan)` | Searches each rung, and scans the buffer's entries. Use it if you can only read the ladder, or to prune by the best answer so far. |
 | `compact()` | Puts everything in one rung with nothing dead, and frees spare memory. |
+| `change_settings(settings)` | Replaces the settings, and keeps the indexes wherever it can. The current ones are in the field `settings`. |
 | `report()` | Returns the rungs' sizes and what rebuilding has cost, as data that you can also print. |
 
 A `View` takes positions in the list that its index was built from. It has `is_live(position)`, `get(position)`, `size()`, and `even_if_dead(position)` for an index that reads entries to find its way.
@@ -129,8 +130,41 @@ Changes are cheap on average, but now and then one of them rebuilds everything, 
 
 bench/main.stet times a million entries (`stet build bench/main.stet -o tmp/bench && tmp/bench`). On one machine, a put took about 0.2 µs of the ladder's own time, and 1.1 µs with the demo's k-d tree. Finding the nearest point took about 5 µs by `query` and 3 µs by `visit`, where a scan took 1,200 µs.
 
+## Changing the settings
+`change_settings` gives new settings to a ladder that's in use, even if its values can't be copied. It replaces all three, so start from `ladder.settings` to keep the others. **The report's counts run on from where they were,** and the call isn't counted as a change. To see what new settings cost, take the difference of two reports:
+
+```stet
+import me/ladder { Entry, Ladder, Settings }
+
+fn build(entries: [Entry<Int, Int>]) -> List<Int> { entries.map(entry => entry.value).sorted() }
+
+fn main() {
+  var scores = Ladder<Int, Int, List<Int>>.new(build)
+  scores.put_all(List.filled_by(1000, player => (player, 0)))
+  scores.change_settings(Settings { ..scores.settings, max_dead_percent: 50 })
+
+  before = scores.report()
+  for player in 0..400 { scores.put(player, 1) }
+  after = scores.report()
+
+  entries = after.costs.total().entries - before.costs.total().entries
+  Console.print("{entries} entries for {after.changes - before.changes} changes")  // 896 entries for 400 changes
+}
+```
+
+The printed report labels each row with the setting's current value, but its numbers cover the ladder's whole life.
+
+The ladder fits the new settings by the time the call returns. If it already does, nothing is built, and the call only looks at each rung and its indexes of the dead. With a million keys in one rung, 10,000 switches there and back took under a millisecond. Otherwise:
+- **A buffer that's full by the new size** becomes a rung, and merges as a full buffer always does.
+- **A rung that's past a lower dead limit** is rebuilt.
+- **Rungs that a new `growth` or `buffer_size` puts on one level** are merged, or shed their dead, until each has its own. Changing back doesn't split them.
+
+For those last two, it builds as few entries as it can, and every other rung keeps its index. At worst that's each key once, as for `compact`. It's all charged to `costs.bulk`, the row printed as "put_all and compact".
+
+If a new `growth` puts two of a rung's indexes of the dead on one level, the smaller one and those after it are freed, and the next subtracting query indexes their entries again.
+
 ## What's proved
-- `get` returns the value that was put last, or none after a removal. No `put`, `put_all`, `remove` or `compact` changes any other key, whatever it rebuilds.
+- `get` returns the value that was put last, or none after a removal. No `put`, `put_all` or `remove` changes any other key, and no `compact` or `change_settings` changes any key, whatever it rebuilds.
 - Between them, the views and buffered entries that `query` or `visit` shows you have each key live exactly once, with its newest value, and no other key live.
 - `query` starts from `empty`, and combines each of your answers into its result once, in the order that it asked for them.
 - What `subtracting_query` adds, less what it subtracts, is each key exactly once, with its newest value, and nothing else. It never subtracts an entry more often than the answer that it's taken from has it.
@@ -138,11 +172,12 @@ bench/main.stet times a million entries (`stet build bench/main.stet -o tmp/benc
 - The number of rungs is logarithmic. If there are r of them, and r > 1, the first alone stores at least buffer_size × growth^(r − 1) entries.
 - Between calls, no rung has more than `max_dead_percent` of its entries dead, and the buffer has fewer than `buffer_size` entries.
 - Each index that `query` or `visit` hands you is what `build` returned for the very entries in the view that comes with it, at the same positions. So is each that `subtracting_query` hands you, for the list that comes with it.
-- A call runs `build` at most once, except that with a dead limit of 0 a `put` may run it twice, and a `put_all` more. A `subtracting_query` runs it at most once more than there are rungs, and not at all if it's asked again with no change. No call runs it on an empty list or one that has a key twice. `new`, and the calls that only read a ladder, never run it.
+- A call runs `build` at most once, except that with a dead limit of 0 a `put` may run it twice, and a `put_all` more. A `subtracting_query` or a `change_settings` runs it at most once more than there were rungs, and the query not at all if it's asked again with nothing in between. No call runs it on an empty list or one that has a key twice. `new`, and the calls that only read a ladder, never run it.
 - The report counts each run of `build` once, with the number of entries that it was given, and counts nothing else. Its totals add up, it counts each change, and it has each rung's true size and number of dead.
-- The right setting pays. `put_all` and `compact` charge their own row, and `query` charges `buffer_size`. `subtracting_query` charges `buffer_size` for at most one build, and the rest to the row for indexes of the dead, which no other call charges. A `put` or a `remove` charges `max_dead_percent` if it takes a rung past that limit, or else `buffer_size` if it adds a rung, or else `growth`. With a limit of 0, a `put` that replaces an entry in a rung charges `max_dead_percent` for one build, unless that rung had no other entry. Any other build needs a full buffer, and is charged as if nothing had died.
+- The right setting pays. `put_all`, `compact` and `change_settings` charge the row for bulk loads, and `query` charges `buffer_size`. `subtracting_query` charges `buffer_size` for at most one build, and the rest to the row for indexes of the dead, which no other call charges. A `put` or a `remove` charges `max_dead_percent` if it takes a rung past that limit, or else `buffer_size` if it adds a rung, or else `growth`. With a limit of 0, a `put` that replaces an entry in a rung charges `max_dead_percent` for one build, unless that rung had no other entry. Any other build needs a full buffer, and is charged as if nothing had died.
 - The step that rebuilds after a change does nothing until the buffer is full or a rung has too many dead. It leaves a rung alone, with its indexes of the dead, unless that rung or a larger one has too many dead, or the live entries after it have reached its level. That a change rebuilds only by this step is tested.
 - With a dead limit of 0, that step leaves a buffer that isn't full alone, with its index. A rung with nothing dead keeps its index too, unless a larger rung has shrunk to its level or below, or the live entries after it have reached that level.
+- After `change_settings`, the ladder has the new settings, and the limits above on its rungs, its buffer and its indexes of the dead go by them. The call isn't counted as a change, builds no more entries than are live, and does nothing if the settings are the same. It empties a buffer that's full, and leaves any other alone, with its index. If the buffer isn't full, no rung has too many dead and each has its own level, it builds nothing and every rung keeps its index. If the growth is the same too, they keep their indexes of the dead.
 
 The proofs are about calls that return, and hold for any settings. They're checked for keys and values of Int, and an index that's a list of entries. Those that watch `build`, or compare an index with its view, use a `build` that copies its list, the one about combining joins lists, and the one about subtracting counts any one entry. Other types and functions run the same code.
 
@@ -150,13 +185,14 @@ These are only tested:
 - `each`, that rungs are asked largest first, and that a failure of your own function ends the call and reaches you.
 - That with a dead limit of 0 no call gives an entry to `build` twice or throws away an index that it built, and that every merge was needed.
 - That a subtracting query skips a rung with nothing live, and the order of its calls. That it indexes no entry twice in a call and throws no index away, that the buffer's index is shared with `query` and charged as it is there, and that using it doesn't alter what a change builds or charges.
+- That when `change_settings` has to build, it builds as few entries as it can, indexes none twice and keeps the other indexes, and that a full buffer merges as usual. Which indexes of the dead a new growth frees is only tested too. test/switching.stet checks that 10,000 switches take under a second with a million keys.
 - That keeping up the indexes of the dead is cheap on average, which is tried with a `growth` of 2, 4 and 16. test/leaderboard.stet checks that a change and a rank take under ten times as long as a change and a plain search.
 - That a query keeps the buffer's index until the buffer changes, and that rebuilding is cheap on average, which is tried with a `growth` of 2 and dead limits of 20 and 25, and with 0 for the two cases under Settings.
 - The rest of the report: its settings, its counts of keys and buffered entries, and its printed form.
 - That `compact` frees spare memory, and that a rebuild frees dead values and their copies. test/memory.stet measures those in a built program.
 - Keys and values that own memory, as Text does.
-- The demo, and the two programs above, which test/readme.sh runs from a new project.
+- The demo, and the three programs above, which test/readme.sh runs from a new project.
 
-Most of the tests compare a ladder with a Map, and its report with a slow model of the schedule, as it grows, churns and shrinks.
+Most of the tests compare a ladder with a Map, and its report with a slow model of the schedule, as it grows, churns and shrinks, and as its settings change.
 
 A setting's range and a position that you pass to a view are checked at run time, and a bad one panics. The package isn't proved free of other panics, so its own positions and counters are checked at run time too. Nothing checks that your own query uses its view.
