@@ -52,7 +52,7 @@ fn extend(edit plans: List<Plan>, group: Group, settings: Settings) {
   })
 
   // What can follow a plan depends only on its last rung. If this is that, the cheapest will do.
-  if group.size > 0 and before.min_by(cost) is some(cheapest) { before = [cheapest] }
+  if group.size > 0 and before.min_by(cost) is some(cheapest) { before = [copy cheapest] }
   plans.append(before.map(plan => Plan { groups: plan.groups + [group], end: group.end }))
 }
 
