@@ -191,7 +191,7 @@ These are only tested:
 - The rest of the report: its settings, its counts of keys and buffered entries, and its printed form.
 - That `compact` frees spare memory, and that a rebuild frees dead values and their copies. test/memory.stet measures those in a built program.
 - Keys and values that own memory, as Text does.
-- The demo, and the three programs above, which test/readme.sh runs from a new project.
+- The demo, and the three programs above, which test/readme.sh runs from a new project. test/importer.sh proves a claim from one.
 
 Most of the tests compare a ladder with a Map, and its report with a slow model of the schedule, as it grows, churns and shrinks, and as its settings change.
 

@@ -219,7 +219,9 @@ pub proof fn indexes_are_few<K: Key + Owned, V: Owned, Index: Owned>(
 spec fn lists_the_dead(positions: [Size], live: [Bool]) -> Bool {
   positions.size == live.size - live_count(live)
     and (every position in positions { position < live.size and not live[position] })
-    and (every position in 0..live.size { live[position] or positions.has(position) })
+    and (every position in 0..live.size {
+      live[position] or any listed in positions { listed == position }
+    })
     and every j in 0..positions.size {
       every i in 0..j { positions[i] != positions[j] }
     }
