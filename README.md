@@ -74,7 +74,7 @@ fn main() {
 Your asking function gets an index, and the list of entries that it was built from. It counts them all, and isn't told which are dead. The answers for a rung's dead are subtracted from that rung's own answer, and what's left is combined into `empty`, largest rung first and the buffer last. So a count never dips below zero on the way. A rung with nothing live isn't asked.
 
 - **A minimum can't be subtracted,** and nor can a maximum or a nearest point. Use `query` and check the view. If the index can neither pass over entries nor be subtracted, set `max_dead_percent` to 0, which suits data whose old keys seldom change.
-- **Floating-point sums may keep rounding errors.** A large value that has died can blur the small ones beside it until its rung is rebuilt. Add up whole numbers, such as cents, if you need an exact total.
+- **Floating-point sums may be far out.** Until its rung is rebuilt, a huge value that has died can wipe out the small ones beside it, and an infinite one makes the sum NaN. Add up whole numbers, such as cents, if you need an exact total.
 - **An answer includes the dead until they're subtracted,** so its type needs room for them.
 
 With a million scores, a change and a rank took about 2.0 µs on one machine, where a change and a plain search took 1.3 µs. Each change added about 9 entries to the builds for the dead. To measure it, run `stet build test/leaderboard.stet -o tmp/leaderboard && tmp/leaderboard`.
@@ -159,33 +159,64 @@ The ladder fits the new settings by the time the call returns. If it already doe
 - **A rung that's past a lower dead limit** is rebuilt.
 - **Rungs that a new `growth` or `buffer_size` puts on one level** are merged, or shed their dead, until each has its own. Changing back doesn't split them.
 
-For those last two, it builds as few entries as it can, and every other rung keeps its index. At worst that's each key once, as for `compact`. It's all charged to `costs.bulk`, the row printed as "put_all and compact".
+For those last two, it builds as few entries as it can by rebuilding rungs alone or with their neighbors, and every other rung keeps its index. At worst that's each key once, as for `compact`. It's all charged to `costs.bulk`, the row printed as "put_all and compact".
 
 If a new `growth` puts two of a rung's indexes of the dead on one level, the smaller one and those after it are freed, and the next subtracting query indexes their entries again.
 
 ## What's proved
-- `get` returns the value that was put last, or none after a removal. No `put`, `put_all` or `remove` changes any other key, and no `compact` or `change_settings` changes any key, whatever it rebuilds.
-- Between them, the views and buffered entries that `query` or `visit` shows you have each key live exactly once, with its newest value, and no other key live.
-- `query` starts from `empty`, and combines each of your answers into its result once, in the order that it asked for them.
-- What `subtracting_query` adds, less what it subtracts, is each key exactly once, with its newest value, and nothing else. It never subtracts an entry more often than the answer that it's taken from has it.
-- A rung with d dead entries has at most 1 + log d indexes of them, with `growth` as the base.
-- The number of rungs is logarithmic. If there are r of them, and r > 1, the first alone stores at least buffer_size × growth^(r − 1) entries.
-- Between calls, no rung has more than `max_dead_percent` of its entries dead, and the buffer has fewer than `buffer_size` entries.
-- Each index that `query` or `visit` hands you is what `build` returned for the very entries in the view that comes with it, at the same positions. So is each that `subtracting_query` hands you, for the list that comes with it.
-- A call runs `build` at most once, except that with a dead limit of 0 a `put` may run it twice, and a `put_all` more. A `subtracting_query` or a `change_settings` runs it at most once more than there were rungs, and the query not at all if it's asked again with nothing in between. No call runs it on an empty list or one that has a key twice. `new`, and the calls that only read a ladder, never run it.
-- The report counts each run of `build` once, with the number of entries that it was given, and counts nothing else. Its totals add up, it counts each change, and it has each rung's true size and number of dead.
-- The right setting pays. `put_all`, `compact` and `change_settings` charge the row for bulk loads, and `query` charges `buffer_size`. `subtracting_query` charges `buffer_size` for at most one build, and the rest to the row for indexes of the dead, which no other call charges. A `put` or a `remove` charges `max_dead_percent` if it takes a rung past that limit, or else `buffer_size` if it adds a rung, or else `growth`. With a limit of 0, a `put` that replaces an entry in a rung charges `max_dead_percent` for one build, unless that rung had no other entry. Any other build needs a full buffer, and is charged as if nothing had died.
-- The step that rebuilds after a change does nothing until the buffer is full or a rung has too many dead. It leaves a rung alone, with its indexes of the dead, unless that rung or a larger one has too many dead, or the live entries after it have reached its level. That a change rebuilds only by this step is tested.
-- With a dead limit of 0, that step leaves a buffer that isn't full alone, with its index. A rung with nothing dead keeps its index too, unless a larger rung has shrunk to its level or below, or the live entries after it have reached that level.
-- After `change_settings`, the ladder has the new settings, and the limits above on its rungs, its buffer and its indexes of the dead go by them. The call isn't counted as a change, builds no more entries than are live, and does nothing if the settings are the same. It empties a buffer that's full, and leaves any other alone, with its index. If the buffer isn't full, no rung has too many dead and each has its own level, it builds nothing and every rung keeps its index. If the growth is the same too, they keep their indexes of the dead.
+Here a *change* is a `put`, a `put_all` or a `remove`, and the *dead limit* is `max_dead_percent`. A rung's *level* goes by its size, counting its dead: level n begins at buffer_size × growth^n entries, and level 0 also takes anything smaller.
 
-The proofs are about calls that return, and hold for any settings. They're checked for keys and values of Int, and an index that's a list of entries. Those that watch `build`, or compare an index with its view, use a `build` that copies its list, the one about combining joins lists, and the one about subtracting counts any one entry. Other types and functions run the same code.
+**Your keys and answers**
+- `get` returns the value that was put last, or none after a removal. A change alters no other key, and `compact` and `change_settings` alter none, whatever they rebuild.
+- `query` and `visit` show you each key live exactly once, with its newest value, and show nothing else as live.
+- `query` starts from `empty`, and combines each of your answers once, in the order that it asked for them.
+- What `subtracting_query` adds, less what it subtracts, is each key exactly once, with its newest value, and nothing else. It never subtracts an entry from an answer that doesn't have it. Your total is only exact if your subtraction is, and one of floats may not be.
+- Each index that you're handed is what `build` returned for the very entries that come with it, at the same positions.
+
+**The ladder's shape, between calls**
+- The number of rungs is logarithmic. If there are r of them, and r > 1, the first alone stores at least buffer_size × growth^(r − 1) entries.
+- No rung is past the dead limit, and the buffer has fewer than `buffer_size` entries.
+- A rung with d dead entries has at most 1 + log d indexes of them, with `growth` as the base.
+
+**When `build` runs**
+- It's never given an empty list, or one that has a key twice.
+- `new`, and the calls that only read a ladder, never run it.
+- `subtracting_query` and `change_settings` run it at most once more than there were rungs. Repeating a subtracting query, with nothing in between, doesn't run it at all.
+- Any other call runs it at most once, except that with a dead limit of 0 a `put` may run it twice, and a `put_all` more.
+
+**What a change leaves alone.** These three are proved of the code that rebuilds after a change. That a change rebuilds in no other way is only tested.
+- Nothing is rebuilt until the buffer is full or a rung is past the dead limit.
+- A rung keeps its index, and its indexes of the dead, unless it or a larger rung is past the dead limit, or the live entries in the smaller rungs and the buffer add up to its level.
+- With a dead limit of 0, a buffer that isn't full keeps its index. So does a rung with nothing dead, unless a larger rung has shrunk to its level or below, or those live entries add up to its level.
+
+**The report**
+- It counts each run of `build` once, with the number of entries that it was given, and counts nothing else as a build. Its totals add up.
+- It counts each key that's put or removed as a change, and has each rung's true size and number of dead.
+- It charges each build to the right row:
+
+| A build by | Is charged to |
+|-|-|
+| `put_all`, `compact` or `change_settings` | "put_all and compact" |
+| `query` | `buffer_size` |
+| `subtracting_query` | "indexes of the dead", except that one build may go to `buffer_size` |
+| A `put` or a `remove` that takes a rung past the dead limit | `max_dead_percent` |
+| Any other `put` or `remove` | `buffer_size` if it adds a rung, or else `growth` |
+
+With a dead limit of 0, a `put` that replaces an entry in a rung charges `max_dead_percent` for just one build, or for none if that was the rung's only entry. Any other build in that call needs a full buffer, and is charged as if nothing had died.
+
+**`change_settings`**
+- Afterward the ladder has the new settings, and the limits on its shape go by them.
+- It isn't counted as a change, builds no more entries than are live, and does nothing if the settings are the same.
+- It empties a buffer that's full by the new size. Any other buffer is left alone, with its index.
+- If the buffer isn't full, no rung is past the new dead limit and each has its own level, it builds nothing and every rung keeps its index. If the growth is the same too, they keep their indexes of the dead.
+
+The proofs hold for any settings, and are about calls that return. They're checked for keys and values of Int, with stand-ins for your functions: a `build` that copies its list, a `combine` that joins lists, and a subtracting query that counts any one entry. Other types and functions run the same code.
 
 These are only tested:
 - `each`, that rungs are asked largest first, and that a failure of your own function ends the call and reaches you.
 - That with a dead limit of 0 no call gives an entry to `build` twice or throws away an index that it built, and that every merge was needed.
 - That a subtracting query skips a rung with nothing live, and the order of its calls. That it indexes no entry twice in a call and throws no index away, that the buffer's index is shared with `query` and charged as it is there, and that using it doesn't alter what a change builds or charges.
-- That when `change_settings` has to build, it builds as few entries as it can, indexes none twice and keeps the other indexes, and that a full buffer merges as usual. Which indexes of the dead a new growth frees is only tested too. test/switching.stet checks that 10,000 switches take under a second with a million keys.
+- That when `change_settings` has to build, it picks the cheapest way that merges only neighbors, indexes no entry twice and keeps the other indexes, and that a full buffer merges as usual. Which indexes of the dead a new growth frees is only tested too. test/switching.stet checks that 10,000 switches take under a second with a million keys.
 - That keeping up the indexes of the dead is cheap on average, which is tried with a `growth` of 2, 4 and 16. test/leaderboard.stet checks that a change and a rank take under ten times as long as a change and a plain search.
 - That a query keeps the buffer's index until the buffer changes, and that rebuilding is cheap on average, which is tried with a `growth` of 2 and dead limits of 20 and 25, and with 0 for the two cases under Settings.
 - The rest of the report: its settings, its counts of keys and buffered entries, and its printed form.
