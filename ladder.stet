@@ -95,6 +95,11 @@ pub fn Ladder.put(edit self, take key: K, take value: V) -> ignorable Bool {
       and any_partly_dead(@layout.rungs) == shares_its_rung(old self, old key)
       and buffer_payer(@layout.rungs, @layout.buffer().size, @settings)
         == buffer_payer(old @layout.rungs, (old @layout).buffer().size + 1, @settings)
+  } by {
+    prove every rung in old @layout.rungs { rung.dead == 0 }
+    prove has_one_death_at_most(@layout.rungs)
+    prove any_partly_dead(@layout.rungs) == shares_its_rung(old self, old key)
+    prove @layout.buffer().size == (old @layout).buffer().size + 1
   }
 
   @changes += 1

@@ -80,7 +80,17 @@ pub fn Layout.put(edit self, take key: K, take value: V) -> Bool {
     other == old key or identical(@store.get(other), (old @store).get(other))
   }
 
+  claim @store.positions.size == (old @store).positions.size + Int(result)
   claim differ_only_in_dead(@rungs, old @rungs)
+
+  // The entry that it replaces either dies in its rung, or leaves the buffer.
+  spec was_at = (old @store).positions.get(old key)
+  claim every number, rung in old @rungs {
+    @rungs[number].dead == rung.dead + Int(was_at is some(at) and rung.start <= at < rung.end)
+  }
+
+  claim @buffer().size
+    == (old self).buffer().size + 1 - Int(was_at is some(at) and at >= @buffer_start())
 
   @buffer_index = none
   replaced = @store.put(key, value) else return true
@@ -234,6 +244,7 @@ pub fn Layout.live_from(self, first: Size) -> Size {
 // have none, it makes no rung. Returns how many entries it indexed.
 pub fn Layout.rebuild_from(edit self, first: Size) -> ignorable Size {
   require first <= @rungs.size
+  claim result == (old self).live_from(first)
   claim @store.has_same_contents(old @store)
   claim @buffer().is_empty()
   claim identical(@rungs[..first], old @rungs[..first])
