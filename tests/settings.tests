@@ -147,6 +147,75 @@ test "indexes of the dead that come to share a level are left for the next sum t
   expect ladder.report().costs.dead_indexes.entries == costs.dead_indexes.entries + 7
 }
 
+// Levels begin at 64, 128 and 256, and no rung is rebuilt for its dead until the settings change.
+const lenient = Settings { max_dead_percent: 100 }
+
+fn remove_each(edit ladder: Sums, first: Int, last: Int) {
+  for key in first..=last { ladder.remove(key) }
+}
+
+// The new settings take one build, and every key from 1 to `last` is as it was.
+fn expect_one_build(edit ladder: Sums, settings: Settings, size: Size, last: Int) {
+  costs = ladder.report().costs
+  values = List.filled_by(last, n => copy ladder.get(n + 1))
+  ladder.change_settings(settings)
+  bulk = Cost { ..costs.bulk, builds: costs.bulk.builds + 1, entries: costs.bulk.entries + size }
+  expect ladder.report().costs == Costs { ..costs, bulk }
+  for n, value in values { expect ladder.get(n + 1) == value }
+}
+
+test "a rung that shrinks moves after a larger one, and later merges find it there" {
+  var ladder = loaded([(1, 300), (301, 428)], lenient)
+  remove_each(edit ladder, 11, 300)
+  expect_one_build(edit ladder, Settings {}, size: 10, last: 428)
+  expect shape(ladder) == ([128, 10], 0)
+  put_each(edit ladder, 501, 532)
+  expect shape(ladder) == ([128, 42], 0) and ladder.report().costs.growth == builds_of([42])
+}
+
+test "a rung that shrinks is merged with the one on its new level" {
+  var ladder = loaded([(1, 300), (301, 428), (429, 468)], lenient)
+  remove_each(edit ladder, 11, 300)
+  expect_one_build(edit ladder, Settings {}, size: 50, last: 468)
+  expect shape(ladder) == ([128, 50], 0)
+}
+
+test "a rung that shrinks can go between two others" {
+  var ladder = loaded([(1, 300), (301, 428), (429, 468)], lenient)
+  remove_each(edit ladder, 101, 300)
+  expect_one_build(edit ladder, Settings {}, size: 100, last: 468)
+  expect shape(ladder) == ([128, 100, 40], 0)
+}
+
+test "a rung can shed its dead and move down for a new growth too" {
+  var ladder = loaded([(1, 1000), (1001, 1400)], lenient)
+  remove_each(edit ladder, 11, 1000)
+  expect_one_build(edit ladder, Settings { ..lenient, growth: 8 }, size: 10, last: 1400)
+  expect shape(ladder) == ([400, 10], 0)
+}
+
+test "a rung that's passed keeps its indexes of the dead, and the buffer keeps its index" {
+  var ladder = loaded([(1, 300), (301, 428)], lenient)
+  remove_each(edit ladder, 11, 302)
+  ladder.put(500, 500)
+  expect sum(edit ladder) == 46_608
+  expect_one_build(edit ladder, Settings {}, size: 10, last: 500)
+  report = ladder.report()
+  expect report.rungs == [RungReport { size: 128, dead: 2 }, RungReport { size: 10, dead: 0 }]
+  expect report.buffered == 1
+  expect sum(edit ladder) == 46_608 and ladder.report() == report
+  ladder.remove(5)
+  ladder.remove(400)
+  expect sum(edit ladder) == 46_203
+}
+
+test "a million keys that shrink to 10 don't take 400,000 others with them" {
+  var ladder = loaded([(1, 1_000_000), (1_000_001, 1_400_000)], lenient)
+  remove_each(edit ladder, 11, 1_000_000)
+  expect_one_build(edit ladder, Settings {}, size: 10, last: 1_400_000)
+  expect shape(ladder) == ([400_000, 10], 0) and ladder.size() == 400_010
+}
+
 unique type Voucher { cents: Int }
 
 fn count_vouchers(entries: [Entry<Int, Voucher>]) -> Size { entries.size }
