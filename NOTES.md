@@ -37,5 +37,5 @@
 - `query` builds a small index of the buffer, and keeps it until the buffer changes. That's why `query` edits the ladder. A subtracting query shares that index, and charges it in the same way. `visit` only reads it, and takes a function that scans the buffer.
 - `change_settings` builds nothing if the buffer isn't full by the new size, no rung is past the new dead limit, and each rung is still on a higher level than the next. Giving it the settings that the ladder has does nothing.
 - A buffer that's full by the new size takes in the rungs that a full buffer always does. One that isn't full is left alone, with its index.
-- Apart from that, `change_settings` builds as few entries as it can, by rebuilding rungs alone or with their neighbors. Of the ways that tie, it takes one that leaves the most rungs. So a rung that's rebuilt for its dead doesn't take in the smaller ones unless it has to, whatever the limit.
+- Apart from that, `change_settings` weighs the rungs in two orders: as they stand, and by their live entries, most first, with ties as they stand. A full buffer, with what it takes in, counts as one rung, which stands last. In each order it finds the fewest entries that it can build by rebuilding rungs alone or with their neighbors, and of the ways that tie, one that leaves the most rungs. It only takes the second order if that builds fewer entries. It doesn't look for a way that's cheaper than both.
 - If a new growth puts two of a rung's indexes of the dead on one level, the smaller one and those after it are freed. The next subtracting query indexes their entries again, and pays for that as usual.

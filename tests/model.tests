@@ -173,6 +173,14 @@ test "a ladder agrees with a Map, whatever its settings" (settings: Settings, st
   texts.follow(steps)
 }
 
+fn random_settings(edit rng: random.Rng) -> Settings {
+  Settings {
+    buffer_size: 1 + rng.below(8),
+    growth: 2 + rng.below(4),
+    max_dead_percent: [0, 10, 25, 50, 90, 100][rng.below(6)],
+  }
+}
+
 // Generated lists of steps are too short to make a tall ladder.
 fn Pair.grow_churn_and_shrink(edit self, chance_of_new_settings: F64 = 0.0) {
   var rng = random.new(1), subtractions = random.new(7), tuning = random.new(10)
@@ -185,14 +193,7 @@ fn Pair.grow_churn_and_shrink(edit self, chance_of_new_settings: F64 = 0.0) {
       }
 
       if rng.chance(0.005) { @ladder.compact() }
-      if tuning.chance(chance_of_new_settings) {
-        @change_settings(Settings {
-          buffer_size: 1 + tuning.below(8),
-          growth: 2 + tuning.below(4),
-          max_dead_percent: [0, 10, 25, 50, 90, 100][tuning.below(6)],
-        })
-      }
-
+      if tuning.chance(chance_of_new_settings) { @change_settings(random_settings(edit tuning)) }
       if rng.chance(0.5) { @query() }
       if subtractions.chance(0.3) { @subtracting_query() }
       @check(150)
@@ -222,4 +223,25 @@ test "so does a ladder whose settings keep changing" {
   var numbers = Pair<Int>.new(as_int, Settings {}), texts = Pair<Text>.new(as_text, Settings {})
   numbers.grow_churn_and_shrink(chance)
   texts.grow_churn_and_shrink(chance)
+}
+
+// Each rung keeps its own share of its keys, so any of them, or a full buffer, may have the most.
+test "so does one whose rungs have shrunk past each other when its settings change" {
+  var rng = random.new(each(0..300))
+  var pair = Pair<Text>.new(as_text, Settings { buffer_size: 4, max_dead_percent: 100 })
+  for size in [64, 32, 16, 8] { pair.put_all(List.filled_by(size, n => (size + n, n))) }
+  for size in [64, 32, 16, 8] {
+    for key in size..size + rng.below(size + 1) { pair.remove(key) }
+  }
+
+  for value in 0..3 { pair.put(rng.below(128), value) }
+  pair.subtracting_query()
+  pair.change_settings(random_settings(edit rng))
+  for value in 0..5 {
+    pair.check(128)
+    pair.query()
+    pair.subtracting_query()
+    pair.put(rng.below(128), value)
+    pair.remove(rng.below(128))
+  }
 }

@@ -1,6 +1,6 @@
-// Watches which indexes a ladder with a dead limit of 0 replaces, and asks why each one had to go.
-// It doesn't predict the rungs, as the model in schedule.tests does, so it can't share that one's
-// mistakes.
+// Watches which indexes a ladder replaces, with a dead limit of 0 or for new settings, and asks why
+// they had to go. It doesn't predict the rungs, as the model in schedule.tests does, so it can't
+// share that one's mistakes.
 import ladder { Entry, Ladder, Settings }
 import random
 
@@ -27,19 +27,24 @@ fn apply(edit ladder: Values, change: Change) {
   }
 }
 
-fn expect_only_needed_builds(edit ladder: Values, change: Change) {
-  settings = ladder.settings
+// Returns the indexes that a call built.
+fn expect_no_waste(edit ladder: Values, call: fn(edit Values)) -> List<List<Int>> {
   old_indexes = indexes(ladder)
   old_total = ladder.report().costs.total()
-  apply(edit ladder, change)
+  call(edit ladder)
   new_indexes = indexes(ladder).filter(index => not old_indexes.has(index))
 
   // An index that was thrown away, or built again just as it was, would be counted but not seen.
   total = ladder.report().costs.total()
   expect total.builds - old_total.builds == new_indexes.size
   expect total.entries - old_total.entries == new_indexes.sum(index => index.size)
+  new_indexes
+}
 
-  for index in new_indexes {
+fn expect_only_needed_builds(edit ladder: Values, change: Change) {
+  settings = ladder.settings
+  old_indexes = indexes(ladder)
+  for index in expect_no_waste(edit ladder, (edit it) => apply(edit it, change)) {
     // How many of its entries came from each old rung, largest first, and then from the buffer.
     given = Set.of(index)
     var parts = old_indexes.map(source => source.count(value => given.has(value)))
@@ -76,5 +81,31 @@ test "so does each change as a ladder grows, churns and shrinks" {
 
       expect_only_needed_builds(edit ladder, change)
     }
+  }
+}
+
+test "new settings cost no more than shedding the dead, if that leaves each rung its own level" {
+  var rng = random.new(each(0..1000))
+  var ladder = Values.new(values, Settings { buffer_size: 2, max_dead_percent: 100 })
+  count = 2 + rng.below(250)
+  for key in 0..count { ladder.put(key, key) }
+  for _ in 0..1 + rng.below(3) {
+    first = rng.below(count)
+    for key in first..first + rng.below(count - first + 1) { ladder.remove(key) }
+  }
+
+  rungs = ladder.report().rungs
+  settings = Settings {
+    buffer_size: 1 + rng.below(4),
+    growth: 2 + rng.below(2),
+    max_dead_percent: rng.below(101),
+  }
+
+  is_full = ladder.report().buffered >= settings.buffer_size
+  built = expect_no_waste(edit ladder, (edit it) => it.change_settings(settings))
+  live = rungs.map(rung => rung.size - rung.dead).filter(size => size > 0)
+  if not is_full and Set.of(live.map(size => settings.level(size))).size == live.size {
+    shedding = rungs.sum(rung => if rung.dead > 0 { rung.size - rung.dead } else { 0 })
+    expect built.sum(index => index.size) <= shedding
   }
 }

@@ -3,7 +3,13 @@
 import ladder { Cost, Costs, Entry, Ladder, Report, RungReport, Settings }
 import random
 
-type ModelRung { size: Size, live: List<Int>, dead_index_sizes: List<Size> = [] }
+// A full buffer counts as a rung while new settings are fitted, but it has no index to keep.
+type ModelRung {
+  size: Size,
+  live: List<Int>,
+  dead_index_sizes: List<Size> = [],
+  has_index: Bool = true,
+}
 
 type Model {
   settings: Settings,
@@ -158,10 +164,10 @@ type Way { rungs: List<ModelRung> = [], builds: List<Size> = [] }
 
 // Every way to keep these rungs, or rebuild them alone or with their neighbors, that leaves each
 // within the dead limit and on a higher level than the next.
-fn Model.ways(self, rungs: [ModelRung], can_keep_last: Bool = true) -> List<Way> {
+fn Model.ways(self, rungs: [ModelRung]) -> List<Way> {
   last = rungs.last() else return [Way {}]
   var ways = List<Way>()
-  if can_keep_last
+  if last.has_index
       and (last.size - last.live.size) * 100 <= last.size * @settings.max_dead_percent {
     for way in @ways(rungs[..rungs.size - 1]) {
       ways.push(Way { ..way, rungs: way.rungs + [last] })
@@ -190,23 +196,26 @@ fn Model.ways(self, rungs: [ModelRung], can_keep_last: Bool = true) -> List<Way>
 }
 
 // Ways can tie, so of the best it takes the one that has left the rungs that were seen, if any has.
+fn Model.best_way(self, rungs: [ModelRung], seen: [RungReport]) -> Way {
+  @ways(rungs).min_by(way => (way.builds.sum(), -way.rungs.size, describe(way.rungs) != seen))
+    else panic("they can always be built as one")
+}
+
 fn Model.change_settings(edit self, settings: Settings, seen: [RungReport]) {
   @settings = settings
-  is_full = @buffer.size >= settings.buffer_size
-  if is_full {
+  if @buffer.size >= settings.buffer_size {
     var live = replace(edit @buffer, [])
     while @rungs.last() is some(last) and @level(live.size) >= @level(last.size) {
       live.extend(last.live)
       _ = @rungs.pop()
     }
 
-    @rungs.push(ModelRung { size: live.size, live })
+    @rungs.push(ModelRung { size: live.size, live, has_index: false })
   }
 
-  best = @ways(@rungs, can_keep_last: not is_full).min_by(way => {
-    (way.builds.sum(), -way.rungs.size, describe(way.rungs) != seen)
-  }) else panic("they can always be built as one")
-
+  standing = @best_way(@rungs, seen)
+  sorted = @best_way(@rungs.sorted_by(rung => -rung.live.size), seen)
+  best = if sorted.builds.sum() < standing.builds.sum() { sorted } else { standing }
   for size in best.builds { add_build(edit @costs.bulk, size) }
   @rungs = best.rungs.map(rung => ModelRung {
     ..rung,
@@ -374,4 +383,24 @@ test "the report is the model's when a tall ladder with many dead gets new setti
 
   steps.extend([:query, :change_settings(random_settings(edit rng)), :subtracting_query])
   expect_same_reports(Settings { buffer_size: 1 + rng.below(4), max_dead_percent: 100 }, steps)
+}
+
+// Each rung keeps its own share of its keys, so any of them, or a full buffer, may have the most.
+test "the report is the model's when new settings find the rungs in any order of live entries" {
+  var rng = random.new(each(0..500)), steps = List<Step>(), next = 0
+  for size in [64, 32, 16, 8, 1 + rng.below(3)] {
+    steps.push(:put_all(List.filled_by(size, n => next + n)))
+    next += size
+  }
+
+  for (first, end) in [(0, 64), (64, 96), (96, 112), (112, 120)] {
+    for key in first..first + rng.below(end - first + 1) { steps.push(:remove(key)) }
+  }
+
+  steps.extend([:subtracting_query, :change_settings(random_settings(edit rng))])
+  for _ in 0..20 {
+    steps.extend([:subtracting_query, random_step(edit rng, 0.5)])
+  }
+
+  expect_same_reports(Settings { buffer_size: 4, max_dead_percent: 100 }, steps)
 }
