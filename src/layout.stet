@@ -4,12 +4,12 @@
 //
 // Since they're neighbors in one list, merging rungs moves nothing but the entries that fill the
 // gaps of dead ones. An index's positions count from its rung's start, so a whole rung can move
-// down and keep its index. This module can rebuild, but doesn't decide when to.
+// and keep its index. This module can rebuild, but doesn't decide when to.
 
 import ./built { Builder, Built, is_fit_to_build }
 import ./dead { DeadIndexes, has_one_on_each_level, noting_a_death_keeps_it_true }
 import ./schedule { Growth }
-import ./store { Entry, Store, live_count }
+import ./store { Entry, Store, live_count, rotated }
 import ./view { View }
 
 // The entries in start..end, and the index that was built from them.
@@ -331,6 +331,38 @@ pub fn Layout.rebuild_between(edit self, first: Size, end: Size) -> ignorable Si
   }
 
   new_end - start
+}
+
+// Puts the rungs in middle..end before those in first..middle. They all keep their indexes.
+pub fn Layout.rotate(edit self, first: Size, middle: Size, end: Size) {
+  require first <= middle <= end <= @rungs.size
+  spec before = old self
+  claim built_once(before, self, 0)
+  claim @store.has_same_contents(before.store)
+  claim identical(@buffer(), before.buffer()) and identical(@buffer_index, before.buffer_index)
+  claim @rungs.size == before.rungs.size and identical(@rungs[..first], before.rungs[..first])
+  claim every number, rung in before.rungs {
+    is_moved(@rungs[rotated(number, first, middle, end)], rung)
+  }
+
+  start = start_of(@rungs, first)
+  split = start_of(@rungs, middle)
+  stop = start_of(@rungs, end)
+  @store.rotate(start, split, stop)
+  move_up(edit @rungs[first..middle], stop - split)
+  move_down(edit @rungs[middle..end], split - start)
+  @rungs[first..end].rotate_left(middle - first)
+}
+
+fn move_up<K: Owned, V: Owned, Index: Owned>(edit rungs: [Rung<K, V, Index>], distance: Size) {
+  claim every number, rung in rungs {
+    is_moved(rung, (old rungs)[number]) and rung.start == (old rungs)[number].start + distance
+  }
+
+  for edit rung in rungs {
+    rung.end += distance
+    rung.start += distance
+  }
 }
 
 fn move_down<K: Owned, V: Owned, Index: Owned>(edit rungs: [Rung<K, V, Index>], distance: Size) {

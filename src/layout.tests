@@ -78,3 +78,17 @@ test "a new growth reaches each rung's indexes of the dead, and later ones are b
   expect layout.rungs.all(rung => rung.dead_indexes.indexes.size == 1)
   expect layout.index_dead(0) == 3 and indexes(layout) == [("abcde", 3), ("fghi", 3)]
 }
+
+test "rungs that change places keep their entries and their indexes, and so does the buffer" {
+  var layout = layout_of(["ab", "cde", "fg", "h", "ij"], "k")
+  expect layout.remove('d') and layout.index_dead(1) == 1 and layout.index_buffer() == 1
+  layout.rotate(1, 2, 4)
+  expect indexes(layout) == [("ab", 0), ("fg", 0), ("h", 0), ("cde", 1), ("ij", 0)]
+  expect layout.rungs.all(rung => {
+    spell(layout.store.entries[rung.start..rung.end]) == rung.built.index
+  })
+
+  expect layout.index_dead(3) == 0 and layout.buffer_index?.index == "k"
+  expect layout.remove('e') and layout.index_dead(3) == 2
+  expect layout.rungs[3].dead_indexes.indexes.map(dead => dead.built.index) == ["de"]
+}

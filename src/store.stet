@@ -174,6 +174,41 @@ spec fn moved_down(position: Int?, from: Int, to: Int, distance: Int) -> Int? {
   if from <= at < to { at - distance } else { at }
 }
 
+// Puts the entries in middle..end before those in start..middle. Each run keeps its order.
+pub fn Store.rotate(edit self, start: Size, middle: Size, end: Size) {
+  require start <= middle <= end <= @live.size
+  claim @live.size == old @live.size
+  claim every at in 0..@live.size {
+    @live[rotated(at, start, middle, end)] == (old @live)[at]
+      and identical(@entries[rotated(at, start, middle, end)], (old @entries)[at])
+  }
+
+  claim @has_same_contents(old self)
+
+  if start == middle or middle == end { return }
+  @entries[start..end].rotate_left(middle - start)
+  @live[start..end].rotate_left(middle - start)
+  for at in start..end {
+    invariant every key: K {
+      @positions.get(key) == rotated_so_far((old @positions).get(key), start, middle, end, at)
+    }
+
+    if @live[at] { @positions[@entries[at].key] = at }
+  }
+}
+
+// Where a position is, once those in middle..end have been put before those in start..middle.
+pub spec fn rotated(at: Int, start: Int, middle: Int, end: Int) -> Int {
+  if start <= at < middle { return at + end - middle }
+  if middle <= at < end { at - (middle - start) } else { at }
+}
+
+// The same, but only for those that end up before `done`.
+spec fn rotated_so_far(position: Int?, start: Int, middle: Int, end: Int, done: Int) -> Int? {
+  at = try position
+  if rotated(at, start, middle, end) < done { rotated(at, start, middle, end) } else { at }
+}
+
 pub fn Store.shrink_to_fit(edit self) {
   @entries.shrink_to_fit()
   @live.shrink_to_fit()

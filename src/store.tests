@@ -46,3 +46,14 @@ test "every key is found after a sweep of the middle, whether few entries move o
     expect store.get(key) == if [start, start + 2, 99].has(key) { none } else { some(key) }
   }
 }
+
+test "a rotation keeps each run in order, dead or alive, and still finds the entries" {
+  var store = store_of(["a", "b", "c", "d", "e", "f", "g"])
+  _ = store.hide("c")
+  expect store.put("f", 7) == 5
+  store.rotate(1, 3, 6)
+  expect store.entries.map(entry => entry.key) == ["a", "d", "e", "f", "b", "c", "g", "f"]
+  expect store.live == [true, true, true, false, true, false, true, true]
+  expect store.get("b") == 1 and store.get("d") == 3 and store.get("f") == 7
+  expect store.get("c") is none
+}
