@@ -240,6 +240,21 @@ pub fn Layout.live_from(self, first: Size) -> Size {
   live
 }
 
+// Frees the rungs from `first` on, and leaves their live entries in the buffer.
+pub fn Layout.spill(edit self, first: Size) {
+  require first <= @rungs.size
+  claim built_once(old self, self, 0)
+  claim @store.has_same_contents(old @store)
+  claim identical(@rungs, old @rungs[..first]) and @buffer_index is none
+  claim @buffer().size == (old self).live_from(first)
+  claim every number in 0..=first { @live_from(number) == (old self).live_from(number) }
+
+  start = start_of(@rungs, first)
+  @rungs.truncate(first)
+  @buffer_index = none
+  @store.sweep(start)
+}
+
 // Replaces the rungs from `first` on, and the buffer, with one rung of their live entries. If they
 // have none, it makes no rung. Returns how many entries it indexed.
 pub fn Layout.rebuild_from(edit self, first: Size) -> ignorable Size {
@@ -257,10 +272,8 @@ pub fn Layout.rebuild_from(edit self, first: Size) -> ignorable Size {
   claim built_once(old self, self, result)
   claim before Built<K, V, Index>.new(entries, _) { is_fit_to_build(entries) }
 
-  start = start_of(@rungs, first)
-  @rungs.truncate(first)  // The old indexes are freed before the new one is built.
-  @buffer_index = none
-  @store.sweep(start)
+  @spill(first)  // The old indexes are freed before the new one is built.
+  start = @buffer_start()
   end = @store.entries.size
   if start < end {
     built = Built.new(@store.entries[start..end], @builder)
@@ -344,6 +357,10 @@ pub fn Layout.rotate(edit self, first: Size, middle: Size, end: Size) {
   claim every number, rung in before.rungs {
     is_moved(@rungs[rotated(number, first, middle, end)], rung)
   }
+
+  claim every number in 0..=first { @live_from(number) == before.live_from(number) }
+  claim @live_from(first + end - middle)
+    == before.live_from(first) - before.live_from(middle) + before.live_from(end)
 
   start = start_of(@rungs, first)
   split = start_of(@rungs, middle)

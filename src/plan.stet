@@ -1,10 +1,11 @@
-// Works out the cheapest way to have one rung on each level again, once the settings have changed.
+// Works out a cheap way to have one rung on each level again, once the settings have changed.
 //
 //     parts    [ 40       | 24    | 12  ]    with levels that begin at 32 and 256
 //     groups   [ 64               | 12  ]
 //
 // Merging each clash as it's found can build more than it has to, since a merge may rise into
-// the rung before it or shrink into the one after. There are few rungs, so this weighs every way.
+// the rung before it or shrink into the one after. There are few rungs, so this weighs every way to
+// merge neighbors, both as they stand and in order of their live entries.
 
 import ./schedule { Settings }
 
@@ -17,6 +18,15 @@ pub data Group { first: Size, end: Size, size: Size, is_kept: Bool }
 
 // Groups for the parts before `end`.
 type Plan { groups: List<Group> = [], end: Size = 0 }
+
+// Whether fewer entries need building if the parts are first put in order of their live entries,
+// most first, with ties as they stand.
+pub fn is_cheaper_sorted(parts: [Part], settings: Settings) -> Bool {
+  sorted = parts.sorted_by(part => -part.live)
+  sorted != parts
+    and entries_built(cheapest_groups(sorted, settings))
+      < entries_built(cheapest_groups(parts, settings))
+}
 
 // Returns the groups, in order, that build the fewest entries and then leave the most rungs.
 pub fn cheapest_groups(parts: [Part], settings: Settings) -> List<Group> {
@@ -61,8 +71,11 @@ pub fn is_above(earlier: Group, later: Group, settings: Settings) -> Bool {
 }
 
 fn cost(plan: Plan) -> (Int, Int) {
-  entries = plan.groups.sum(group => if group.is_kept { 0 } else { group.size })
-  (entries, -plan.groups.count(group => group.size > 0))
+  (entries_built(plan.groups), -plan.groups.count(group => group.size > 0))
+}
+
+fn entries_built(groups: [Group]) -> Int {
+  groups.sum(group => if group.is_kept { 0 } else { group.size })
 }
 
 // Whether groups cover the parts before `end`, in order, and leave each rung above the later ones.

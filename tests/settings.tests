@@ -209,6 +209,32 @@ test "a rung that's passed keeps its indexes of the dead, and the buffer keeps i
   expect sum(edit ladder) == 46_203
 }
 
+test "a full buffer counts as one rung, which a rung that shrinks can pass" {
+  var ladder = loaded([(1, 300)], lenient)
+  remove_each(edit ladder, 4, 300)
+  put_each(edit ladder, 301, 320)
+  ladder.change_settings(usual)
+  expect shape(ladder) == ([23], 0)  // Building them apart would be no cheaper.
+
+  ladder = loaded([(1, 600), (601, 800), (801, 864)], lenient)
+  remove_each(edit ladder, 13, 600)
+  remove_each(edit ladder, 604, 800)
+  put_each(edit ladder, 865, 884)
+  ladder.change_settings(usual)
+  expect shape(ladder) == ([64, 20, 12, 3], 0) and sum(edit ladder) == 72_654
+  expect ladder.report().costs.bulk == builds_of([600, 200, 64, 20, 12, 3])
+}
+
+test "a full buffer is merged with a rung that has shrunk to its level" {
+  var ladder = loaded([(1, 600), (601, 800), (801, 864)], lenient)
+  remove_each(edit ladder, 19, 600)
+  remove_each(edit ladder, 604, 800)
+  put_each(edit ladder, 865, 884)
+  ladder.change_settings(usual)
+  expect shape(ladder) == ([64, 38, 3], 0) and sum(edit ladder) == 72_747
+  expect ladder.report().costs.bulk == builds_of([600, 200, 64, 38, 3])
+}
+
 test "a million keys that shrink to 10 don't take 400,000 others with them" {
   var ladder = loaded([(1, 1_000_000), (1_000_001, 1_400_000)], lenient)
   remove_each(edit ladder, 11, 1_000_000)
