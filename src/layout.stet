@@ -253,6 +253,9 @@ pub fn Layout.spill(edit self, first: Size) {
   @rungs.truncate(first)
   @buffer_index = none
   @store.sweep(start)
+  prove every number in 0..=first {
+    start_of(@rungs, number) == start_of(old @rungs, number) and start_of(@rungs, number) <= start
+  }
 }
 
 // Replaces the rungs from `first` on, and the buffer, with one rung of their live entries. If they
@@ -350,16 +353,17 @@ pub fn Layout.rebuild_between(edit self, first: Size, end: Size) -> ignorable Si
 pub fn Layout.rotate(edit self, first: Size, middle: Size, end: Size) {
   require first <= middle <= end <= @rungs.size
   spec before = old self
+  spec turn = first + end - middle  // This is where the rung at `first` ends up.
   claim built_once(before, self, 0)
   claim @store.has_same_contents(before.store)
   claim identical(@buffer(), before.buffer()) and identical(@buffer_index, before.buffer_index)
   claim @rungs.size == before.rungs.size and identical(@rungs[..first], before.rungs[..first])
-  claim every number, rung in before.rungs {
-    is_moved(@rungs[rotated(number, first, middle, end)], rung)
+  claim every number, rung in @rungs {
+    is_moved(rung, before.rungs[rotated(number, first, turn, end)])
   }
 
   claim every number in 0..=first { @live_from(number) == before.live_from(number) }
-  claim @live_from(first + end - middle)
+  claim @live_from(turn)
     == before.live_from(first) - before.live_from(middle) + before.live_from(end)
 
   start = start_of(@rungs, first)
@@ -369,6 +373,35 @@ pub fn Layout.rotate(edit self, first: Size, middle: Size, end: Size) {
   move_up(edit @rungs[first..middle], stop - split)
   move_down(edit @rungs[middle..end], split - start)
   @rungs[first..end].rotate_left(middle - first)
+
+  // Each rung still has the same entries, wherever those now are.
+  prove every number, rung in @rungs {
+    was = before.rungs[rotated(number, first, turn, end)]
+    is_moved(rung, was) and rung.start == rotated(was.start, start, split, stop)
+  }
+
+  prove every number, rung in @rungs { rung.start == start_of(@rungs, number) }
+  prove every number, rung in @rungs {
+    was = before.rungs[rotated(number, first, turn, end)]
+    rung.end <= @store.live.size
+      and @store.live[rung.start..rung.end] == before.store.live[was.start..was.end]
+      and identical(@store.entries[rung.start..rung.end], before.store.entries[was.start..was.end])
+  }
+
+  prove every rung in @rungs {
+    rung.size() - rung.dead == live_count(@store.live[rung.start..rung.end])
+  }
+
+  prove every number, rung in @rungs { knows_its_dead(rung, @store.live, @builder, @growth) } by {
+    was = before.rungs[rotated(number, first, turn, end)]
+    a_moved_rung_knows_its_dead(was, before.store.live, rung, @store.live, @builder, @growth)
+  }
+
+  prove every number in 0..=first {
+    start_of(@rungs, number) == start_of(before.rungs, number) and start_of(@rungs, number) <= start
+  }
+
+  prove start_of(@rungs, turn) == start + stop - split
 }
 
 fn move_up<K: Owned, V: Owned, Index: Owned>(edit rungs: [Rung<K, V, Index>], distance: Size) {

@@ -449,6 +449,8 @@ pub fn refit<K: Key + Copy + Owned, V: Owned, Index: Owned>(
     layout.spill(first_to_absorb(layout, settings, layout.rungs.size))
   }
 
+  prove layout.buffer().size >= before.buffer().size
+
   var buffer_at = layout.rungs.size
   if is_cheaper_sorted(parts_of(layout, settings, buffer_at), settings) {
     sort_by_live(edit layout)
@@ -564,8 +566,15 @@ fn rebuild_with_buffer<K: Key + Copy + Owned, V: Owned, Index: Owned>(
   }
 
   last = first + layout.rungs.size - end
+  prove layout.live_from(layout.rungs.size) == layout.buffer().size
+  prove layout.live_from(first) >= layout.live_from(end)
   layout.rotate(first, end, layout.rungs.size)
   size = layout.rebuild_from(last)
+  prove size == before.live_from(first) - before.live_from(end) + before.buffer().size
+  prove every number in first..last {
+    is_moved(layout.rungs[number], before.rungs[number + end - first])
+  }
+
   layout.rotate(first, last, last + 1)
   size
 }

@@ -76,6 +76,7 @@ pub fn Store.sweep(edit self, start: Size) {
   claim @entries.size == start + live_count((old @live)[start..])
   claim identical(@entries[..start], old @entries[..start]) and @live[..start] == old @live[..start]
   claim every at in start..@live.size { @live[at] }
+  claim every at in 0..=start { live_count(@live[at..]) == live_count((old @live)[at..]) }
   claim @has_same_contents(old self)
 
   for at in reverse start..@live.size {
@@ -84,6 +85,8 @@ pub fn Store.sweep(edit self, start: Size) {
 
     if not @live[at] { @discard(at) }
   }
+
+  prove live_count(@live[start..]) == live_count((old @live)[start..])
 }
 
 // Drops every dead entry in start..end, and returns how many there were. The entries before those
@@ -178,11 +181,11 @@ spec fn moved_down(position: Int?, from: Int, to: Int, distance: Int) -> Int? {
 pub fn Store.rotate(edit self, start: Size, middle: Size, end: Size) {
   require start <= middle <= end <= @live.size
   claim @live.size == old @live.size
-  claim every at in 0..@live.size {
-    @live[rotated(at, start, middle, end)] == (old @live)[at]
-      and identical(@entries[rotated(at, start, middle, end)], (old @entries)[at])
-  }
-
+  claim is_rotated(@entries, old @entries, start, middle, end)
+  claim is_rotated(@live, old @live, start, middle, end)
+  claim every at in 0..=start { live_count(@live[at..]) == live_count((old @live)[at..]) }
+  claim live_count(@live[start + end - middle..])
+    == live_count((old @live)[start..middle]) + live_count((old @live)[end..])
   claim @has_same_contents(old self)
 
   if start == middle or middle == end { return }
@@ -195,6 +198,12 @@ pub fn Store.rotate(edit self, start: Size, middle: Size, end: Size) {
 
     if @live[at] { @positions[@entries[at].key] = at }
   }
+}
+
+// Whether a list is `was`, with the items in middle..end put before those in start..middle.
+pub spec fn is_rotated<T>(items: [T], was: [T], start: Int, middle: Int, end: Int) -> Bool {
+  0 <= start <= middle <= end <= was.size
+    and identical(items, was[..start] + was[middle..end] + was[start..middle] + was[end..])
 }
 
 // Where a position is, once those in middle..end have been put before those in start..middle.
