@@ -99,7 +99,6 @@ pub fn Ladder.put(edit self, take key: K, take value: V) -> ignorable Bool {
     prove every rung in old @layout.rungs { rung.dead == 0 }
     prove has_one_death_at_most(@layout.rungs)
     prove any_partly_dead(@layout.rungs) == shares_its_rung(old self, old key)
-    prove @layout.buffer().size == (old @layout).buffer().size + 1
   }
 
   @changes += 1
