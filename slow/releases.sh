@@ -16,7 +16,7 @@ check_release() {
   stet add "$package" me/ladder > /dev/null < /dev/null
   cat > src/main.stet
   stet needs src/main.stet --fix > /dev/null  # This lets it read the file that it opens, if any.
-  if stet release && [ "$(out/main)" = "$2" ]; then
+  if stet release --fresh && [ "$(out/main)" = "$2" ]; then
     echo "Released: $1"
   else
     echo "FAILED: $1"
