@@ -1,7 +1,7 @@
 # Notes
 
 ## Open questions about the spec
-- Should trying a setting be cheap even where the rungs don't fit it? For now, rules 4, 5 and 11 come first, and go by the new settings as soon as `change_settings` returns. So a lower dead limit, or a growth or buffer size that puts two rungs on one level, builds during the call, and at worst builds every key once. Changing back doesn't undo that.
+None.
 
 ## Rules that must always hold
 1. An ordinary query sees each of my keys exactly once, with the value that I put last.
@@ -17,6 +17,8 @@
 11. A rung with d dead entries has at most 2 + log d indexes of them, with the growth as the base.
 12. Only a subtracting query builds or shows an index of the dead. Using it never alters what a change builds or charges.
 13. Changing the settings changes no key and no value.
+14. When `change_settings` returns, each rung is on a higher level than the next, and none is past the dead limit, even where that takes a build.
+15. A program can be released with no proof steps for the package, whatever its values, even if they have a cleanup.
 
 ## Other rules that a user would notice
 - A change does all of its builds before it returns. Nothing is rebuilt in the background.

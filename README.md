@@ -159,7 +159,9 @@ The ladder fits the new settings by the time the call returns. If it already doe
 - **A rung that's past a lower dead limit** is rebuilt.
 - **Rungs that a new `growth` or `buffer_size` puts on one level** are merged, or shed their dead, until each has its own. Changing back doesn't split them.
 
-For those last two, it builds as few entries as it can by rebuilding rungs alone or with their neighbors, and every other rung keeps its index. At worst that's each key once, as for `compact`. It's all charged to `costs.bulk`, the row printed as "put_all and compact".
+For those last two, it finds the fewest entries that it can build by rebuilding rungs alone or with their neighbors. It does that for two orders: the rungs as they stand, and the rungs by their live entries, most first, with ties as they stand. A full buffer, with what it takes in, counts as one rung. It takes the second order if that builds fewer entries, so a rung that shrinks may come after rungs that used to follow it. **It doesn't look for a way that's cheaper than both,** though there may be one.
+
+A rung that isn't rebuilt keeps its index, even if it moves, and rungs are still asked and reported largest first. At worst the call builds each key once, as `compact` does. It's all charged to `costs.bulk`, the row printed as "put_all and compact".
 
 If a new `growth` puts two of a rung's indexes of the dead on one level, the smaller one and those after it are freed, and the next subtracting query indexes their entries again.
 
@@ -210,19 +212,19 @@ With a dead limit of 0, a `put` that replaces an entry in a rung charges `max_de
 - It empties a buffer that's full by the new size. Any other buffer is left alone, with its index.
 - If the buffer isn't full, no rung is past the new dead limit and each has its own level, it builds nothing and every rung keeps its index. If the growth is the same too, they keep their indexes of the dead.
 
-The proofs hold for any settings, and are about calls that return. They're checked for keys and values of Int, with stand-ins for your functions: a `build` that copies its list, a `combine` that joins lists, and a subtracting query that counts any one entry. Other types and functions run the same code.
+The proofs hold for any settings, and are about calls that return. They're checked for keys and values of Int, with stand-ins for your functions: a `build` that copies its list, a `combine` that joins lists, and a subtracting query that counts any one entry. Other types and functions run the same code. The claims on each call but `subtracting_query`, and those on the ladder's shape, are also checked for values that have a cleanup.
 
 These are only tested:
 - `each`, that rungs are asked largest first, and that a failure of your own function ends the call and reaches you.
 - That with a dead limit of 0 no call gives an entry to `build` twice or throws away an index that it built, and that every merge was needed.
 - That a subtracting query skips a rung with nothing live, and the order of its calls. That it indexes no entry twice in a call and throws no index away, that the buffer's index is shared with `query` and charged as it is there, and that using it doesn't alter what a change builds or charges.
-- That when `change_settings` has to build, it picks the cheapest way that merges only neighbors, indexes no entry twice and keeps the other indexes, and that a full buffer merges as usual. Which indexes of the dead a new growth frees is only tested too. test/switching.stet checks that 10,000 switches take under a second with a million keys.
+- That when `change_settings` has to build, it picks the cheapest way that merges only neighbors in either of its two orders, indexes no entry twice and keeps the other indexes, and that a full buffer merges as usual. Which indexes of the dead a new growth frees is only tested too. test/switching.stet checks that 10,000 switches take under a second with a million keys.
 - That keeping up the indexes of the dead is cheap on average, which is tried with a `growth` of 2, 4 and 16. test/leaderboard.stet checks that a change and a rank take under ten times as long as a change and a plain search.
 - That a query keeps the buffer's index until the buffer changes, and that rebuilding is cheap on average, which is tried with a `growth` of 2 and dead limits of 20 and 25, and with 0 for the two cases under Settings.
 - The rest of the report: its settings, its counts of keys and buffered entries, and its printed form.
 - That `compact` frees spare memory, and that a rebuild frees dead values and their copies. test/memory.stet measures those in a built program.
 - Keys and values that own memory, as Text does.
-- The demo, and the three programs above, which test/readme.sh runs from a new project. test/importer.sh proves a claim from one.
+- The demo, and the three programs above, which test/readme.sh runs from a new project. test/importer.sh proves a claim from one, and slow/releases.sh releases three that have claims, and handles or open files as values.
 
 Most of the tests compare a ladder with a Map, and its report with a slow model of the schedule, as it grows, churns and shrinks, and as its settings change.
 

@@ -174,8 +174,11 @@ pub fn Ladder.compact(edit self) {
 // `Settings { ..ladder.settings, growth: 8 }`.
 //
 // It builds nothing unless the buffer is now full, a rung now has too many dead, or two rungs are
-// now on one level. What it builds is charged to `costs.bulk`. This isn't counted as a change, and
-// the report's counts run on, so take the difference of two reports to see what new settings cost.
+// now on one level. Then it takes the cheapest way to rebuild rungs alone or with their neighbors,
+// either as they stand or in order of their live entries.
+//
+// What it builds is charged to `costs.bulk`. This isn't counted as a change, and the report's
+// counts run on, so take the difference of two reports to see what new settings cost.
 pub fn Ladder.change_settings(edit self, settings: Settings) {
   claim every key: K { identical(@get(key), (old self).get(key)) }
   claim @size() == (old self).size()
