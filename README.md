@@ -124,7 +124,8 @@ total                   533   99,155    4,767        5.07
 Changes are cheap on average, but now and then one of them rebuilds everything, as `largest` shows.
 
 **With `max_dead_percent` at 0, removing or replacing a key costs a build of the rung that held it.** That rung is rebuilt by itself, and only merged if it would no longer be on a higher level than the next. The other rungs and the buffer keep their indexes. Totals don't need this limit, since a subtracting query answers them.
-- It suits data where the keys that change are recent ones, or the same few again and again, since those are usually in the buffer or a small rung. Replacing one key 1,000 times among 100,000 builds 99,999 entries, once. Putting 100,000 orders, and canceling one in ten soon after, builds 3.6 million.
+- It suits data where the keys that change are recent ones, since those are usually in the buffer or a small rung. Putting 100,000 orders, and canceling one in ten soon after, builds 3.6 million entries. With no other change in between, replacing one key 1,000 times among 100,000 builds 99,999, once.
+- **It doesn't suit a few busy keys while the ladder grows. Use the default limit of 25 for that.** New keys fill the buffer, each merge carries the busy keys into a larger rung, and then each of them rebuilds it. Putting a million new keys, and replacing one of 100 busy keys in turn after each, builds 806 million entries with a limit of 0, and 12 million with 25.
 - It doesn't suit dropping the oldest keys, or changing keys at random. Most keys are in the largest rungs, so each such change rebuilds much of the ladder. The keys of a large `put_all`, and those from before a `compact`, count as old. Replacing many keys by one `put_all` rebuilds each rung that it hits just once.
 - A `put` may do two builds, one for the key's old rung and one for a full buffer, and a `put_all` may do several. With any other limit, a change does at most one.
 
@@ -220,7 +221,7 @@ These are only tested:
 - That a subtracting query skips a rung with nothing live, and the order of its calls. That it indexes no entry twice in a call and throws no index away, that the buffer's index is shared with `query` and charged as it is there, and that using it doesn't alter what a change builds or charges.
 - That when `change_settings` has to build, it picks the cheapest way that merges only neighbors in either of its two orders, indexes no entry twice and keeps the other indexes, and that a full buffer merges as usual. Which indexes of the dead a new growth frees is only tested too. test/switching.stet checks that 10,000 switches take under a second with a million keys.
 - That keeping up the indexes of the dead is cheap on average, which is tried with a `growth` of 2, 4 and 16. test/leaderboard.stet checks that a change and a rank take under ten times as long as a change and a plain search.
-- That a query keeps the buffer's index until the buffer changes, and that rebuilding is cheap on average, which is tried with a `growth` of 2 and dead limits of 20 and 25, and with 0 for the two cases under Settings.
+- That a query keeps the buffer's index until the buffer changes, and that rebuilding is cheap on average, which is tried with a `growth` of 2 and dead limits of 20 and 25, and with 0 for the cases under Settings.
 - The rest of the report: its settings, its counts of keys and buffered entries, and its printed form.
 - That `compact` frees spare memory, and that a rebuild frees dead values and their copies. test/memory.stet measures those in a built program.
 - Keys and values that own memory, as Text does.

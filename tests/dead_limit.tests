@@ -134,3 +134,19 @@ test "canceling recent orders seldom rebuilds the old ones" {
   expect ladder.size() == 90_005
   expect ladder.report().costs.total().entries < 4_000_000
 }
+
+fn entries_built_for_busy_keys(max_dead_percent: Int) -> Int {
+  var ladder = Counts.new(count_entries, Settings { max_dead_percent })
+  for n in 0..1_000_000 {
+    ladder.put(100 + n, 0)
+    ladder.put(n % 100, n)
+  }
+
+  ladder.report().costs.total().entries
+}
+
+test "a few busy keys in a ladder that's growing are cheap with a limit of 25, but not of 0" {
+  set_time_limit(120s)
+  expect entries_built_for_busy_keys(25) == 11_653_224
+  expect entries_built_for_busy_keys(0) == 805_878_346
+}
