@@ -73,13 +73,56 @@ fn main() {
 
 Your asking function gets an index, and the list of entries that it was built from. It counts them all, and isn't told which are dead. The answers for a rung's dead are subtracted from that rung's own answer, and what's left is combined into `empty`, largest rung first and the buffer last. So a count never dips below zero on the way. A rung with nothing live isn't asked.
 
-- **A minimum can't be subtracted,** and nor can a maximum or a nearest point. Use `query` and check the view. If the index can neither pass over entries nor be subtracted, set `max_dead_percent` to 0, which suits data whose old keys seldom change.
+- **A minimum can't be subtracted,** and nor can a maximum or a nearest point. Use `query` and check the view, but beware that [taking the minimum again and again](#taking-the-minimum-again-and-again) that way is quadratic. If the index can neither pass over entries nor be subtracted, set `max_dead_percent` to 0, which suits data whose old keys seldom change.
 - **Floating-point sums may be far out.** Until its rung is rebuilt, a huge value that has died can wipe out the small ones beside it, and an infinite one makes the sum NaN. Add up whole numbers, such as cents, if you need an exact total.
 - **An answer includes the dead until they're subtracted,** so its type needs room for them.
 
 With a million scores, a change and a rank took about 2.0 µs on one machine, where a change and a plain search took 1.3 µs. Each change added about 9 entries to the builds for the dead. To measure it, run `stet build test/leaderboard.stet -o tmp/leaderboard && tmp/leaderboard`.
 
 Indexes of the dead are only built by this query, and are kept, so asking again with no change builds nothing. They merge as rungs do, with at most one on each level, where level n begins at growth^n entries. They hold a copy of each dead entry, and are freed when their rung is rebuilt or goes, or when a [new `growth`](#changing-the-settings) leaves them no level. The report charges them to `costs.dead_indexes`, and prints that as "indexes of the dead" once it has a build. Changes build and charge the same whether or not you use this query.
+
+## Taking the minimum again and again
+**Finding and removing the smallest until none is left takes quadratic time.** The dead gather at the front of a sorted index, and each search passes over them all. On one machine, a million random values took 40 s, where 250,000 took 2 s. The same goes for the largest. There are two remedies:
+- **Start each search at the last minimum,** as the program below does. The million then took under a second. If you put something smaller in between, move the start back to it, or it will be missed.
+- **Set `max_dead_percent` to 1,** which leaves fewer dead to pass over. The million then took 5 s, though that still grows quadratically.
+
+**The report counts only builds, and not the time spent passing over the dead.** So it makes that limit of 1 look 25 times worse than the default, when it's 8 times faster.
+
+```stet
+import me/ladder { Entry, Ladder, View }
+
+// A job is its due time and its id. No two are equal, so a search can also skip the dead that tie.
+type Job = (Int, Int)
+
+// The index is each job with its entry's position, in order.
+type ByTime = List<(Job, Int)>
+
+fn build(entries: [Entry<Int, Int>]) -> ByTime {
+  List.filled_by(entries.size, at => ((entries[at].value, entries[at].key), at)).sorted()
+}
+
+// The first live job from `start` on, if there is one.
+fn first_from(index: ByTime, view: View<Int, Int>, start: Job) -> List<Job> {
+  skipped = index.partition_point(((job, _)) => job < start)
+  (job, _) = index[skipped..].first_where(((_, at)) => view.is_live(at)) else return []
+  [job]
+}
+
+fn main() {
+  var jobs = Ladder<Int, Int, ByTime>.new(build), done = List<Int>()
+  jobs.put_all(List.filled_by(100, id => (id, id % 10)))
+
+  var start = (Int.min_value(), Int.min_value())
+  loop {
+    firsts = jobs.query([], (index, view) => first_from(index, view, start), (a, b) => a + b)
+    start = firsts.min() else break
+    jobs.remove(start.1)
+    done.push(start.1)
+  }
+
+  Console.print("{done.size} jobs, beginning with {done[..3]}")  // 100 jobs, beginning with [0, 10, 20]
+}
+```
 
 ## Calls
 | Call | What it does |
@@ -107,7 +150,7 @@ Pass them as in `Settings { growth: 8 }`.
 | `growth` | 2 | Each level of the ladder is this many times as large as the last. At least 2. | Fewer rungs to query, but more merging |
 | `max_dead_percent` | 25 | A rung is rebuilt when more than this share of it is dead. From 0 to 100. | Less rebuilding, but more dead entries to keep and pass over |
 
-The report charges each build to the setting that called for it. It counts the entries passed to `build`, so it's the same on any machine. This is from the demo:
+The report charges each build to the setting that called for it. It counts the entries passed to `build`, so it's the same on any machine. It leaves out the time that queries take, including what they spend [passing over the dead](#taking-the-minimum-again-and-again). This is from the demo:
 
 ```text
 4,000 keys after 19,563 changes
@@ -225,7 +268,7 @@ These are only tested:
 - The rest of the report: its settings, its counts of keys and buffered entries, and its printed form.
 - That `compact` frees spare memory, and that a rebuild frees dead values and their copies. test/memory.stet measures those in a built program.
 - Keys and values that own memory, as Text does.
-- The demo, and the three programs above, which test/readme.sh runs from a new project. test/importer.sh proves a claim from one, and slow/releases.sh releases three that have claims, and handles or open files as values.
+- The demo, and the four programs above, which test/readme.sh runs from a new project. test/importer.sh proves a claim from one, and slow/releases.sh releases three that have claims, and handles or open files as values.
 
 Most of the tests compare a ladder with a Map, and its report with a slow model of the schedule, as it grows, churns and shrinks, and as its settings change.
 

@@ -216,6 +216,9 @@ pub fn Ladder.change_settings(edit self, settings: Settings) {
 // Asks each rung, largest first, and then the buffer, and combines their answers into `empty`.
 // `ask` has to leave out the entries that its view says are dead.
 //
+// Finding and removing the minimum again and again is quadratic, since each search passes over the
+// dead before it. Start each search at the last minimum, or lower `max_dead_percent` to 1.
+//
 // This edits the ladder only to keep an index of the buffer, which it builds if the buffer has
 // changed since the last query. `visit` needs no such index.
 pub fn Ladder.query<K: Key + Copy + Owned, V: Owned, Index: Owned, Answer: Owned, E>(
@@ -314,7 +317,8 @@ pub fn Ladder.each<K: Key + Copy + Owned, V: Owned, Index: Owned, E>(self, actio
   }
 }
 
-// Returns the ladder's shape, and what each setting has cost in rebuilding so far.
+// Returns the ladder's shape, and what each setting has cost in rebuilding so far. It counts only
+// builds, and not the time that queries spend passing over the dead.
 pub fn Ladder.report(self) -> Report {
   claim result.changes == @changes and result.costs == @costs
 
