@@ -256,7 +256,7 @@ With a dead limit of 0, a `put` that replaces an entry in a rung charges `max_de
 - It empties a buffer that's full by the new size. Any other buffer is left alone, with its index.
 - If the buffer isn't full, no rung is past the new dead limit and each has its own level, it builds nothing and every rung keeps its index. If the growth is the same too, they keep their indexes of the dead.
 
-The proofs hold for any settings, and are about calls that return. They're checked for keys and values of Int, with stand-ins for your functions: a `build` that copies its list, a `combine` that joins lists, and a subtracting query that counts any one entry. Other types and functions run the same code. The claims on each call but `subtracting_query`, and those on the ladder's shape, are also checked for values that have a cleanup.
+The proofs hold for any settings, and are about calls that return. They're checked for keys and values of Int, with stand-ins for your functions: a `build` that copies its list, a `combine` that joins lists, and a subtracting query that counts any one entry. Other types and functions run the same code. The claims in ladder.stet are also checked for values that have a cleanup, apart from those on `subtracting_query`, which can't take such values. The laws in proved.stet, about what your own functions see, aren't.
 
 These are only tested:
 - `each`, that rungs are asked largest first, and that a failure of your own function ends the call and reaches you.

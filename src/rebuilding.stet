@@ -445,12 +445,15 @@ pub fn refit<K: Key + Copy + Owned, V: Owned, Index: Owned>(
 
   is_full = layout.buffer().size >= settings.buffer_size
   if not is_full and rungs_fit(layout.rungs, settings) { return }
+
+  // What a full buffer takes in is settled first, so from here on it counts as one rung.
   if is_full {
     layout.spill(first_to_absorb(layout, settings, layout.rungs.size))
   }
 
   prove layout.buffer().size >= before.buffer().size
 
+  // This only picks an order. The claims hold whichever it is, so they don't depend on the sort.
   var buffer_at = layout.rungs.size
   if is_cheaper_sorted(parts_of(layout, settings, buffer_at), settings) {
     sort_by_live(edit layout)
