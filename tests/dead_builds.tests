@@ -1,5 +1,5 @@
 // Watches which indexes a subtracting query is shown, and checks its builds against those. It
-// doesn't predict them, as the model in schedule.tests does, so it can't share that one's mistakes.
+// doesn't predict them, as slow_model.tests does, so it can't share that model's mistakes.
 import ladder { Costs, Entry, Ladder, Report, Settings }
 import random
 

@@ -1,6 +1,6 @@
 // Watches which indexes a ladder replaces, with a dead limit of 0 or for new settings, and asks why
-// they had to go. It doesn't predict the rungs, as the model in schedule.tests does, so it can't
-// share that one's mistakes.
+// they had to go. It doesn't predict the rungs, as slow_model.tests does, so it can't share that
+// model's mistakes.
 import ladder { Entry, Ladder, Settings }
 import random
 
