@@ -72,8 +72,8 @@ fn Pair.subtracting_query(edit self) {
     (so_far, rung) => {
       expect not rung.entries.is_empty()
 
-      // For d dead entries, there are at most 2 + log d indexes.
-      expect growth.pow(max(rung.subtracted.size - 2, 0)) <= max(rung.subtracted.sum(), 1)
+      // For d dead entries, there are at most 1 + log d indexes.
+      expect growth.pow(max(rung.subtracted.size - 1, 0)) <= max(rung.subtracted.sum(), 1)
       Tally { entries: so_far.entries + rung.entries }
     },
     take_away,
