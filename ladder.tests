@@ -1,16 +1,13 @@
-// The index is a copy of the entries, so that a test can see what it was built from.
-type Copies = Ladder<Int, Int, List<Entry<Int, Int>>>
-
-fn copy_entries(entries: [Entry<Int, Int>]) -> List<Entry<Int, Int>> { copy entries }
+import ./tests/helpers { Copies, copy_entries }
 
 // Has the keys 0..count, each with itself as its value.
-fn numbers(count: Size, settings: Settings) -> Copies {
-  var ladder = Copies.new(copy_entries, settings)
+fn numbers(count: Size, settings: Settings) -> Copies<Int> {
+  var ladder = Copies<Int>.new(copy_entries<Int>, settings)
   for key in 0..count { ladder.put(key, key) }
   ladder
 }
 
-fn sizes_and_dead(ladder: Copies) -> List<(Size, Size)> {
+fn sizes_and_dead(ladder: Copies<Int>) -> List<(Size, Size)> {
   ladder.layout.rungs.map(rung => (rung.size(), rung.dead))
 }
 
@@ -88,7 +85,7 @@ fn live_sum(index: [Entry<Int, Int>], view: View<Int, Int>) -> Int {
   sum
 }
 
-fn total(edit ladder: Copies) -> Int { ladder.query(0, live_sum, (a, b) => a + b) }
+fn total(edit ladder: Copies<Int>) -> Int { ladder.query(0, live_sum, (a, b) => a + b) }
 
 test "a query sees each change to the buffer" {
   var ladder = numbers(0, Settings {})

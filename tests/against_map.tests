@@ -1,11 +1,7 @@
 // Compares a ladder with a Map, through the public calls alone.
-import ladder { Entry, Ladder, Settings, View }
+import ladder { Entry, Settings, View }
 import random
-
-// The index is a copy of the entries, so that a test can see what it was built from.
-type Copies<T> = Ladder<T, T, List<Entry<T, T>>>
-
-fn copy_entries<T: Copy + Owned>(entries: [Entry<T, T>]) -> List<Entry<T, T>> { copy entries }
+import ./helpers { Copies, copy_entries, random_settings }
 
 // With few keys, steps often name the same one.
 type FewKeys = Int where 0 <= it < 12
@@ -171,14 +167,6 @@ test "a ladder agrees with a Map, whatever its settings" (settings: Settings, st
   var numbers = Pair<Int>.new(as_int, settings), texts = Pair<Text>.new(as_text, settings)
   numbers.follow(steps)
   texts.follow(steps)
-}
-
-fn random_settings(edit rng: random.Rng) -> Settings {
-  Settings {
-    buffer_size: 1 + rng.below(8),
-    growth: 2 + rng.below(4),
-    max_dead_percent: [0, 10, 25, 50, 90, 100][rng.below(6)],
-  }
 }
 
 // Generated lists of steps are too short to make a tall ladder.

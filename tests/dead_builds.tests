@@ -1,12 +1,9 @@
 // Watches which indexes a subtracting query is shown, and checks its builds against those. It
 // doesn't predict them, as slow_model.tests does, so it can't share that model's mistakes.
-import ladder { Costs, Entry, Ladder, Report, Settings }
+// No value is put twice, so a value names an entry.
+import ladder { Costs, Report, Settings }
 import random
-
-// No value is put twice, so a value names an entry, and an index is the values that it was given.
-type Values = Ladder<Int, Int, List<Int>>
-
-fn values(entries: [Entry<Int, Int>]) -> List<Int> { entries.map(entry => entry.value) }
+import ./helpers { Values, query, values }
 
 // The indexes that an answer has added, and those that it has subtracted.
 type Shown { added: List<List<Int>> = [], dead: List<List<Int>> = [] }
@@ -58,7 +55,7 @@ test "a query builds just the indexes that appear, and changes go as they would 
     expect Set.of(shown.flat_map(index => index)).size == shown.sum(index => index.size)
     expect indexes_of_the_dead(edit asked) == shown and asked.report() == report
 
-    _ = unasked.query(0, (_, _) => 0, max)
+    query(edit unasked)
     expect apart_from_the_dead(report) == unasked.report()
   }
 }

@@ -1,27 +1,8 @@
 // With a dead limit of 0, a change rebuilds the rung that it hits and little else.
-import ladder { Cost, Costs, Entry, Ladder, Settings }
+import ladder { Cost, Costs, Ladder, Settings }
+import ./helpers { Counts, count_entries, loaded, query, shape, usual }
 
-type Counts = Ladder<Int, Int, Size>
-
-fn count_entries(entries: [Entry<Int, Int>]) -> Size { entries.size }
-
-// Levels begin at 8, 16 and 32 entries. Each range is loaded by one put_all, with values of 0.
-fn loaded(ranges: [(Int, Int)], max_dead_percent: Int = 0) -> Counts {
-  var ladder = Counts.new(count_entries, Settings { buffer_size: 4, growth: 2, max_dead_percent })
-  for (first, last) in ranges {
-    ladder.put_all(List.filled_by(last - first + 1, n => (first + n, 0)))
-  }
-
-  ladder
-}
-
-// The rungs' sizes, and the buffer's.
-fn shape(ladder: Counts) -> (List<Size>, Size) {
-  report = ladder.report()
-  (report.rungs.map(rung => rung.size), report.buffered)
-}
-
-fn query(edit ladder: Counts) { _ = ladder.query(0, (size, _) => size, max) }
+const no_dead = Settings { ..usual, max_dead_percent: 0 }
 
 fn with_builds(cost: Cost, sizes: [Int]) -> Cost {
   Cost {
@@ -39,7 +20,11 @@ data Builds {
   bulk: List<Int> = [],
 }
 
-fn expect_builds(edit ladder: Counts, builds: Builds, step: fn(edit Counts)) {
+fn expect_builds<Index: Owned>(
+  edit ladder: Ladder<Int, Int, Index>,
+  builds: Builds,
+  step: fn(edit Ladder<Int, Int, Index>),
+) {
   before = ladder.report().costs
   step(edit ladder)
   expect ladder.report().costs == Costs {
@@ -51,50 +36,50 @@ fn expect_builds(edit ladder: Counts, builds: Builds, step: fn(edit Counts)) {
 }
 
 test "a removal rebuilds its own rung, and the others and the buffer keep their indexes" {
-  var ladder = loaded([(1, 20), (21, 25)])
+  var ladder = loaded([(1, 20), (21, 25)], no_dead)
   ladder.put(26, 0)
   query(edit ladder)
   expect_builds(edit ladder, Builds { dead: [19] }, (edit it) => it.remove(1))
   expect shape(ladder) == ([19, 5], 1)
-  expect_builds(edit ladder, Builds {}, query)
+  expect_builds(edit ladder, Builds {}, (edit it) => query(edit it))
 }
 
 test "a rung that shrinks to the next one's level is built as one with it" {
-  var ladder = loaded([(1, 16), (17, 24), (25, 28)])
+  var ladder = loaded([(1, 16), (17, 24), (25, 28)], no_dead)
   ladder.put(29, 0)
   expect_builds(edit ladder, Builds { dead: [23] }, (edit it) => it.remove(1))
   expect shape(ladder) == ([23, 4], 1)
 }
 
 test "a put that also fills the buffer does two builds, and each setting pays for its own" {
-  var ladder = loaded([(1, 20), (21, 25)])
+  var ladder = loaded([(1, 20), (21, 25)], no_dead)
   for key in 26..=28 { ladder.put(key, 0) }
   expect_builds(edit ladder, Builds { dead: [19], growth: [9] }, (edit it) => it.put(1, 7))
   expect shape(ladder) == ([19, 9], 0) and ladder.get(1) == 7
 }
 
 test "a rung that shrinks to a full buffer's level is built as one with it" {
-  var ladder = loaded([(1, 8)])
+  var ladder = loaded([(1, 8)], no_dead)
   for key in 9..=11 { ladder.put(key, 0) }
   expect_builds(edit ladder, Builds { dead: [11] }, (edit it) => it.put(1, 7))
   expect shape(ladder) == ([11], 0)
 }
 
 test "a batch rebuilds each rung that it hits, and leaves the one between them" {
-  var ladder = loaded([(1, 40), (41, 60), (61, 70)])
+  var ladder = loaded([(1, 40), (41, 60), (61, 70)], no_dead)
   expect_builds(edit ladder, Builds { bulk: [39, 9] }, (edit it) => it.put_all([(1, 7), (61, 7)]))
   expect shape(ladder) == ([39, 20, 9], 2)
 }
 
 test "a rung with nothing live just goes" {
-  var ladder = loaded([(1, 8), (9, 12)])
+  var ladder = loaded([(1, 8), (9, 12)], no_dead)
   for key in 9..=11 { ladder.remove(key) }
   expect_builds(edit ladder, Builds {}, (edit it) => it.put(12, 7))
   expect shape(ladder) == ([8], 1)
 }
 
 test "if that put fills the buffer, it's charged as the merge that it would have been" {
-  var ladder = loaded([(1, 8), (9, 12)])
+  var ladder = loaded([(1, 8), (9, 12)], no_dead)
   for key in 9..=11 { ladder.remove(key) }
   for key in 13..=15 { ladder.put(key, 0) }
   expect_builds(edit ladder, Builds { growth: [4] }, (edit it) => it.put(12, 7))
@@ -102,14 +87,14 @@ test "if that put fills the buffer, it's charged as the merge that it would have
 }
 
 test "a rung that both a shrunken rung and a full buffer need is built once, with both" {
-  var ladder = loaded([(1, 8), (9, 12)])
+  var ladder = loaded([(1, 8), (9, 12)], no_dead)
   for key in 13..=15 { ladder.put(key, 0) }
   expect_builds(edit ladder, Builds { dead: [15] }, (edit it) => it.put(1, 7))
   expect shape(ladder) == ([15], 0)
 }
 
 test "with any other limit, one build takes in the smaller rungs and the buffer" {
-  var ladder = loaded([(1, 20), (21, 25)], max_dead_percent: 25)
+  var ladder = loaded([(1, 20), (21, 25)])
   ladder.put(26, 0)
   for key in 1..=5 { ladder.remove(key) }
   expect_builds(edit ladder, Builds { dead: [20] }, (edit it) => it.remove(6))
@@ -117,7 +102,7 @@ test "with any other limit, one build takes in the smaller rungs and the buffer"
 }
 
 test "replacing one key again and again rebuilds its rung once" {
-  var ladder = Counts.new(count_entries, Settings { max_dead_percent: 0 })
+  var ladder = Counts<Int>.new(count_entries<Int>, Settings { max_dead_percent: 0 })
   ladder.put_all(List.filled_by(100_000, key => (key, 0)))
   expect_builds(edit ladder, Builds { dead: [99_999] }, (edit it) => {
     for value in 0..1000 { it.put(7, value) }
@@ -125,7 +110,7 @@ test "replacing one key again and again rebuilds its rung once" {
 }
 
 test "canceling recent orders seldom rebuilds the old ones" {
-  var ladder = Counts.new(count_entries, Settings { max_dead_percent: 0 })
+  var ladder = Counts<Int>.new(count_entries<Int>, Settings { max_dead_percent: 0 })
   for n in 0..100_000 {
     ladder.put(n, 0)
     if n % 10 == 0 and n >= 50 { ladder.remove(n - 50) }
@@ -136,7 +121,7 @@ test "canceling recent orders seldom rebuilds the old ones" {
 }
 
 fn entries_built_for_busy_keys(max_dead_percent: Int) -> Int {
-  var ladder = Counts.new(count_entries, Settings { max_dead_percent })
+  var ladder = Counts<Int>.new(count_entries<Int>, Settings { max_dead_percent })
   for n in 0..1_000_000 {
     ladder.put(100 + n, 0)
     ladder.put(n % 100, n)

@@ -1,19 +1,9 @@
 // Watches which indexes a ladder replaces, with a dead limit of 0 or for new settings, and asks why
 // they had to go. It doesn't predict the rungs, as slow_model.tests does, so it can't share that
-// model's mistakes.
-import ladder { Entry, Ladder, Settings }
+// model's mistakes. No value is put twice, so a value names an entry.
+import ladder { Settings }
 import random
-
-// No value is put twice, so a value names an entry, and an index is the values that it was given.
-type Values = Ladder<Int, Int, List<Int>>
-
-fn values(entries: [Entry<Int, Int>]) -> List<Int> { entries.map(entry => entry.value) }
-
-fn indexes(ladder: Values) -> List<List<Int>> {
-  var found = List<List<Int>>()
-  ladder.visit(edit found, (edit so_far, index, _) => so_far.push(index), (edit _, _) => {})
-  found
-}
+import ./helpers { Values, rung_indexes, values }
 
 type SomeKey = Int where 0 <= it < 100
 type Change = put(SomeKey) | remove(SomeKey) | put_all(List<SomeKey>)
@@ -29,10 +19,10 @@ fn apply(edit ladder: Values, change: Change) {
 
 // Returns the indexes that a call built.
 fn expect_no_waste(edit ladder: Values, call: fn(edit Values)) -> List<List<Int>> {
-  old_indexes = indexes(ladder)
+  old_indexes = rung_indexes(ladder)
   old_total = ladder.report().costs.total()
   call(edit ladder)
-  new_indexes = indexes(ladder).filter(index => not old_indexes.has(index))
+  new_indexes = rung_indexes(ladder).filter(index => not old_indexes.has(index))
 
   // An index that was thrown away, or built again just as it was, would be counted but not seen.
   total = ladder.report().costs.total()
@@ -43,7 +33,7 @@ fn expect_no_waste(edit ladder: Values, call: fn(edit Values)) -> List<List<Int>
 
 fn expect_only_needed_builds(edit ladder: Values, change: Change) {
   settings = ladder.settings
-  old_indexes = indexes(ladder)
+  old_indexes = rung_indexes(ladder)
   for index in expect_no_waste(edit ladder, (edit it) => apply(edit it, change)) {
     // How many of its entries came from each old rung, largest first, and then from the buffer.
     given = Set.of(index)

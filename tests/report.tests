@@ -1,14 +1,6 @@
-import ladder { Cost, Costs, Entry, Ladder, Settings }
+import ladder { Cost, Costs, Settings }
 import random
-
-// The index is the values that it was built from.
-type Values = Ladder<Int, Int, List<Int>>
-
-fn values(entries: [Entry<Int, Int>]) -> List<Int> { entries.map(entry => entry.value) }
-
-fn query(edit ladder: Values) {
-  _ = ladder.query(0, (index, _) => index.size, (a, b) => a + b)
-}
+import ./helpers { Values, query, rung_indexes, values }
 
 test "each build is charged to the setting that called for it" {
   var ladder = Values.new(values, Settings { buffer_size: 4 })
@@ -121,12 +113,6 @@ test "the dead of a small rung don't cost a rebuild of a large one, whatever the
   for n in 0..deaths { ladder.remove(1000 + n) }
   left = 10 - deaths
   expect ladder.report().costs.max_dead_percent == Cost { builds: 1, entries: left, largest: left }
-}
-
-fn rung_indexes(ladder: Values) -> List<List<Int>> {
-  var indexes = List<List<Int>>()
-  ladder.visit(edit indexes, (edit found, index, _) => found.push(index), (edit _, _) => {})
-  indexes
 }
 
 // No value is put twice, so an index that wasn't there before a change has just been built.

@@ -1,35 +1,7 @@
 // Worked examples of changing a ladder's settings.
-import ladder { Cost, Costs, Entry, Ladder, RungReport, Settings }
-
-// The index is the sum of the values.
-type Sums = Ladder<Int, Int, Int>
-
-fn add_up(entries: [Entry<Int, Int>]) -> Int { entries.sum(entry => entry.value) }
-
-const usual = Settings { buffer_size: 4, growth: 2, max_dead_percent: 25 }
-
-// Each range is loaded by one put_all, and each key is its own value.
-fn loaded(ranges: [(Int, Int)], settings: Settings = usual) -> Sums {
-  var ladder = Sums.new(add_up, settings)
-  for (first, last) in ranges {
-    ladder.put_all(List.filled_by(last - first + 1, n => (first + n, first + n)))
-  }
-
-  ladder
-}
-
-fn put_each(edit ladder: Sums, first: Int, last: Int) {
-  for key in first..=last { ladder.put(key, key) }
-}
-
-fn sum(edit ladder: Sums) -> Int {
-  ladder.subtracting_query(0, (total, _) => total, (a, b) => a + b, (a, b) => a - b)
-}
-
-// The rungs' sizes, and the buffer's.
-fn shape(ladder: Sums) -> (List<Size>, Size) {
-  report = ladder.report()
-  (report.rungs.map(rung => rung.size), report.buffered)
+import ladder { Cost, Costs, RungReport, Settings }
+import ./helpers {
+  Counts, Sums, Voucher, count_entries, loaded, put_each, remove_each, shape, sum, usual,
 }
 
 fn builds_of(sizes: [Int]) -> Cost {
@@ -150,10 +122,6 @@ test "indexes of the dead that come to share a level are left for the next sum t
 // Levels begin at 64, 128 and 256, and no rung is rebuilt for its dead until the settings change.
 const lenient = Settings { max_dead_percent: 100 }
 
-fn remove_each(edit ladder: Sums, first: Int, last: Int) {
-  for key in first..=last { ladder.remove(key) }
-}
-
 // The new settings take one build, and every key from 1 to `last` is as it was.
 fn expect_one_build(edit ladder: Sums, settings: Settings, size: Size, last: Int) {
   costs = ladder.report().costs
@@ -242,12 +210,8 @@ test "a million keys that shrink to 10 don't take 400,000 others with them" {
   expect shape(ladder) == ([400_000, 10], 0) and ladder.size() == 400_010
 }
 
-unique type Voucher { cents: Int }
-
-fn count_vouchers(entries: [Entry<Int, Voucher>]) -> Size { entries.size }
-
 test "values that can't be copied come through every kind of rebuild" {
-  var ladder = Ladder<Int, Voucher, Size>.new(count_vouchers, usual)
+  var ladder = Counts<Voucher>.new(count_entries<Voucher>, usual)
   for key in 0..63 { ladder.put(key, Voucher { cents: key }) }
   ladder.remove(0)
   ladder.change_settings(Settings { buffer_size: 1, growth: 4, max_dead_percent: 0 })

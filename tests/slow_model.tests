@@ -1,7 +1,8 @@
 // Compares a ladder's whole report with a slow model of when to rebuild, what to take in, and which
 // setting pays. The model is written from README.md and NOTES.md, and shares no code with a ladder.
-import ladder { Cost, Costs, Entry, Ladder, Report, RungReport, Settings }
+import ladder { Cost, Costs, Report, RungReport, Settings }
 import random
+import ./helpers { Counts, count_entries, query, random_settings }
 
 // A full buffer counts as a rung while new settings are fitted, but it has no index to keep.
 type ModelRung {
@@ -295,17 +296,15 @@ fn Model.follow(edit self, step: Step, seen: [RungReport]) {
   }
 }
 
-fn count_entries(entries: [Entry<Int, Int>]) -> Size { entries.size }
-
 fn expect_same_reports(settings: Settings, steps: [Step]) {
-  var ladder = Ladder<Int, Int, Size>.new(count_entries, settings), model = Model { settings }
+  var ladder = Counts<Int>.new(count_entries<Int>, settings), model = Model { settings }
   for step in steps {
     match step {
       :put(key) => ladder.put(key, 0)
       :remove(key) => ladder.remove(key)
       :put_all(keys) => ladder.put_all(keys.map(key => (Int(key), 0)))
       :compact => ladder.compact()
-      :query => _ = ladder.query(0, (size, _) => size, max)
+      :query => query(edit ladder)
       :subtracting_query => _ = ladder.subtracting_query(0, (size, _) => size, max, max)
       :change_settings(new) => ladder.change_settings(new)
     }
@@ -344,14 +343,6 @@ test "the report is the model's as a ladder grows, churns and shrinks" {
   }
 
   expect_same_reports(settings, steps)
-}
-
-fn random_settings(edit rng: random.Rng) -> Settings {
-  Settings {
-    buffer_size: 1 + rng.below(8),
-    growth: 2 + rng.below(4),
-    max_dead_percent: [0, 10, 25, 50, 90, 100][rng.below(6)],
-  }
 }
 
 test "the report is the model's as the settings keep changing" {

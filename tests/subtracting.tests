@@ -1,25 +1,6 @@
 // Worked examples of the subtracting query.
-import ladder { Cost, Entry, Ladder, Settings }
-
-// The index is the sum of the values, so it has no way to pass over a dead one.
-type Sums = Ladder<Int, Int, Int>
-
-fn add_up(entries: [Entry<Int, Int>]) -> Int { entries.sum(entry => entry.value) }
-
-// Puts the keys from first to last in one call, each with itself as its value.
-fn load(edit ladder: Sums, first: Int, last: Int) {
-  ladder.put_all(List.filled_by(last - first + 1, n => (first + n, first + n)))
-}
-
-fn loaded(last: Int, max_dead_percent: Int = 25) -> Sums {
-  var ladder = Sums.new(add_up, Settings { buffer_size: 4, max_dead_percent })
-  load(edit ladder, 1, last)
-  ladder
-}
-
-fn sum(edit ladder: Sums) -> Int {
-  ladder.subtracting_query(0, (total, _) => total, (a, b) => a + b, (a, b) => a - b)
-}
+import ladder { Cost, Settings }
+import ./helpers { Counts, Sums, Voucher, add_up, count_entries, load, loaded, sum, usual }
 
 // Spells out the calls that a query makes, with each index as its number of entries.
 fn formula(edit ladder: Sums) -> Text {
@@ -39,7 +20,7 @@ fn sum_without_building(edit ladder: Sums) -> Int {
 }
 
 fn with_two_deaths() -> Sums {
-  var ladder = loaded(20)
+  var ladder = loaded([(1, 20)])
   ladder.remove(3)
   ladder.put(5, 100)
   ladder
@@ -75,7 +56,7 @@ test "entries that die in the buffer just go" {
 }
 
 test "each rung's dead are subtracted from its own answer, before that's combined" {
-  var ladder = loaded(20)
+  var ladder = loaded([(1, 20)])
   load(edit ladder, 21, 25)
   ladder.put(26, 26)
   ladder.remove(2)
@@ -84,7 +65,7 @@ test "each rung's dead are subtracted from its own answer, before that's combine
 }
 
 test "a key can be dead in two rungs, and rebuilding one leaves the other's index of it alone" {
-  var ladder = loaded(20)
+  var ladder = loaded([(1, 20)])
   ladder.put(1, 50)
   for key in 21..=23 { ladder.put(key, key) }
   ladder.put(1, 70)
@@ -96,7 +77,7 @@ test "a key can be dead in two rungs, and rebuilding one leaves the other's inde
 }
 
 test "a rung that has been rebuilt has nothing to subtract" {
-  var ladder = loaded(20)
+  var ladder = loaded([(1, 20)])
   for key in 1..=5 { ladder.remove(key) }
   expect sum(edit ladder) == 195
   ladder.remove(6)
@@ -109,7 +90,7 @@ test "a rung that has been rebuilt has nothing to subtract" {
 }
 
 test "a rung with nothing live isn't asked, and a ladder with no keys asks nothing" {
-  var ladder = loaded(8, max_dead_percent: 100)
+  var ladder = loaded([(1, 8)], Settings { ..usual, max_dead_percent: 100 })
   load(edit ladder, 9, 12)
   for key in 9..=12 { ladder.remove(key) }
   expect sum_without_building(edit ladder) == 36 and formula(edit ladder) == "(0+8)"
@@ -181,12 +162,8 @@ test "a sum after each of 100,000 changes is cheap, and doesn't alter what the c
   expect costs.max_dead_percent == unasked.report().costs.max_dead_percent
 }
 
-unique type Voucher { cents: Int }
-
-fn count_vouchers(entries: [Entry<Int, Voucher>]) -> Size { entries.size }
-
 test "the other calls still take values that can't be copied" {
-  var ladder = Ladder<Int, Voucher, Size>.new(count_vouchers, Settings { buffer_size: 4 })
+  var ladder = Counts<Voucher>.new(count_entries<Voucher>, usual)
   for key in 0..10 { ladder.put(key % 8, Voucher { cents: key }) }
   ladder.put_all([(8, Voucher { cents: 10 })])
   ladder.remove(2)
