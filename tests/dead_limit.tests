@@ -1,45 +1,14 @@
 // With a dead limit of 0, a change rebuilds the rung that it hits and little else.
-import ladder { Cost, Costs, Ladder, Settings }
-import ./helpers { Counts, count_entries, loaded, query, shape, usual }
+import ladder { Settings }
+import ./helpers { Builds, Counts, count_entries, expect_builds, loaded, query, shape, usual }
 
 const no_dead = Settings { ..usual, max_dead_percent: 0 }
-
-fn with_builds(cost: Cost, sizes: [Int]) -> Cost {
-  Cost {
-    builds: cost.builds + sizes.size,
-    entries: cost.entries + sizes.sum(),
-    largest: max(cost.largest, sizes.max() else 0),
-  }
-}
-
-// The sizes of the builds that are charged to each row of the report.
-data Builds {
-  buffer_size: List<Int> = [],
-  growth: List<Int> = [],
-  dead: List<Int> = [],
-  bulk: List<Int> = [],
-}
-
-fn expect_builds<Index: Owned>(
-  edit ladder: Ladder<Int, Int, Index>,
-  builds: Builds,
-  step: fn(edit Ladder<Int, Int, Index>),
-) {
-  before = ladder.report().costs
-  step(edit ladder)
-  expect ladder.report().costs == Costs {
-    buffer_size: with_builds(before.buffer_size, builds.buffer_size),
-    growth: with_builds(before.growth, builds.growth),
-    max_dead_percent: with_builds(before.max_dead_percent, builds.dead),
-    bulk: with_builds(before.bulk, builds.bulk),
-  }
-}
 
 test "a removal rebuilds its own rung, and the others and the buffer keep their indexes" {
   var ladder = loaded([(1, 20), (21, 25)], no_dead)
   ladder.put(26, 0)
   query(edit ladder)
-  expect_builds(edit ladder, Builds { dead: [19] }, (edit it) => it.remove(1))
+  expect_builds(edit ladder, Builds { max_dead_percent: [19] }, (edit it) => it.remove(1))
   expect shape(ladder) == ([19, 5], 1)
   expect_builds(edit ladder, Builds {}, (edit it) => query(edit it))
 }
@@ -47,21 +16,25 @@ test "a removal rebuilds its own rung, and the others and the buffer keep their 
 test "a rung that shrinks to the next one's level is built as one with it" {
   var ladder = loaded([(1, 16), (17, 24), (25, 28)], no_dead)
   ladder.put(29, 0)
-  expect_builds(edit ladder, Builds { dead: [23] }, (edit it) => it.remove(1))
+  expect_builds(edit ladder, Builds { max_dead_percent: [23] }, (edit it) => it.remove(1))
   expect shape(ladder) == ([23, 4], 1)
 }
 
 test "a put that also fills the buffer does two builds, and each setting pays for its own" {
   var ladder = loaded([(1, 20), (21, 25)], no_dead)
   for key in 26..=28 { ladder.put(key, 0) }
-  expect_builds(edit ladder, Builds { dead: [19], growth: [9] }, (edit it) => it.put(1, 7))
+  expect_builds(
+    edit ladder,
+    Builds { max_dead_percent: [19], growth: [9] },
+    (edit it) => it.put(1, 7),
+  )
   expect shape(ladder) == ([19, 9], 0) and ladder.get(1) == 7
 }
 
 test "a rung that shrinks to a full buffer's level is built as one with it" {
   var ladder = loaded([(1, 8)], no_dead)
   for key in 9..=11 { ladder.put(key, 0) }
-  expect_builds(edit ladder, Builds { dead: [11] }, (edit it) => it.put(1, 7))
+  expect_builds(edit ladder, Builds { max_dead_percent: [11] }, (edit it) => it.put(1, 7))
   expect shape(ladder) == ([11], 0)
 }
 
@@ -89,7 +62,7 @@ test "if that put fills the buffer, it's charged as the merge that it would have
 test "a rung that both a shrunken rung and a full buffer need is built once, with both" {
   var ladder = loaded([(1, 8), (9, 12)], no_dead)
   for key in 13..=15 { ladder.put(key, 0) }
-  expect_builds(edit ladder, Builds { dead: [15] }, (edit it) => it.put(1, 7))
+  expect_builds(edit ladder, Builds { max_dead_percent: [15] }, (edit it) => it.put(1, 7))
   expect shape(ladder) == ([15], 0)
 }
 
@@ -97,14 +70,14 @@ test "with any other limit, one build takes in the smaller rungs and the buffer"
   var ladder = loaded([(1, 20), (21, 25)])
   ladder.put(26, 0)
   for key in 1..=5 { ladder.remove(key) }
-  expect_builds(edit ladder, Builds { dead: [20] }, (edit it) => it.remove(6))
+  expect_builds(edit ladder, Builds { max_dead_percent: [20] }, (edit it) => it.remove(6))
   expect shape(ladder) == ([20], 0)
 }
 
 test "replacing one key again and again rebuilds its rung once" {
   var ladder = Counts<Int>.new(count_entries<Int>, Settings { max_dead_percent: 0 })
   ladder.put_all(List.filled_by(100_000, key => (key, 0)))
-  expect_builds(edit ladder, Builds { dead: [99_999] }, (edit it) => {
+  expect_builds(edit ladder, Builds { max_dead_percent: [99_999] }, (edit it) => {
     for value in 0..1000 { it.put(7, value) }
   })
 }

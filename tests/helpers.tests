@@ -1,5 +1,5 @@
-// The kinds of ladder that several test files use, and ways to fill them and look at them.
-import ladder { Entry, Ladder, Settings }
+// The kinds of ladder that several test files use, and ways to fill them and check them.
+import ladder { Cost, Costs, Entry, Ladder, Settings }
 import random
 
 // Levels begin at 8, 16 and 32 entries.
@@ -54,7 +54,14 @@ pub fn load(edit ladder: Sums, first: Int, last: Int) {
 // A ladder with a rung for each range of keys.
 pub fn loaded(ranges: [(Int, Int)], settings: Settings = usual) -> Sums {
   var ladder = Sums.new(add_up, settings)
-  for (first, last) in ranges { load(edit ladder, first, last) }
+  for (first, last) in ranges {
+    expect_builds(
+      edit ladder,
+      Builds { bulk: [last - first + 1] },
+      (edit it) => load(edit it, first, last),
+    )
+  }
+
   ladder
 }
 
@@ -75,4 +82,38 @@ pub fn query<Index: Owned>(edit ladder: Ladder<Int, Int, Index>) {
 pub fn shape(ladder: Sums) -> (List<Size>, Size) {
   report = ladder.report()
   (report.rungs.map(rung => rung.size), report.buffered)
+}
+
+// The sizes of the builds that are charged to each row of the report.
+pub data Builds {
+  buffer_size: List<Int> = [],
+  growth: List<Int> = [],
+  max_dead_percent: List<Int> = [],
+  bulk: List<Int> = [],
+  dead_indexes: List<Int> = [],
+}
+
+// Expects `step` to add just these builds to the report.
+pub fn expect_builds<Index: Owned>(
+  edit ladder: Ladder<Int, Int, Index>,
+  builds: Builds,
+  step: fn(edit Ladder<Int, Int, Index>),
+) {
+  before = ladder.report().costs
+  step(edit ladder)
+  expect ladder.report().costs == Costs {
+    buffer_size: with_builds(before.buffer_size, builds.buffer_size),
+    growth: with_builds(before.growth, builds.growth),
+    max_dead_percent: with_builds(before.max_dead_percent, builds.max_dead_percent),
+    bulk: with_builds(before.bulk, builds.bulk),
+    dead_indexes: with_builds(before.dead_indexes, builds.dead_indexes),
+  }
+}
+
+fn with_builds(cost: Cost, sizes: [Int]) -> Cost {
+  Cost {
+    builds: cost.builds + sizes.size,
+    entries: cost.entries + sizes.sum(),
+    largest: max(cost.largest, sizes.max() else 0),
+  }
 }

@@ -1,6 +1,6 @@
 import ladder { Cost, Costs, Settings }
 import random
-import ./helpers { Values, query, rung_indexes, values }
+import ./helpers { Builds, Values, expect_builds, query, rung_indexes, values }
 
 test "each build is charged to the setting that called for it" {
   var ladder = Values.new(values, Settings { buffer_size: 4 })
@@ -77,20 +77,16 @@ test "compacting is one build, from no rung, one or several" {
   var ladder = Values.new(values, Settings { buffer_size: 4 })
   count = each(3, 5, 12, 29)
   for key in 0..count { ladder.put(key, key) }
-  before = ladder.report().costs
-  ladder.compact()
-  expect ladder.report().costs
-    == Costs { ..before, bulk: Cost { builds: 1, entries: count, largest: count } }
+  expect_builds(edit ladder, Builds { bulk: [count] }, (edit it) => it.compact())
 }
 
 test "a batch pays for the merge or the rebuild for the dead that it sets off" {
   var ladder = Values.new(values, Settings { buffer_size: 4 })
   for key in 0..4 { ladder.put(key, key) }
-  before = ladder.report().costs
-  ladder.put_all([(4, 0), (5, 0), (6, 0), (7, 0)])
-  ladder.put_all([(0, 0), (1, 0), (2, 0)])
-  expect ladder.report().costs
-    == Costs { ..before, bulk: Cost { builds: 2, entries: 8 + 8, largest: 8 } }
+  expect_builds(edit ladder, Builds { bulk: [8, 8] }, (edit it) => {
+    it.put_all([(4, 0), (5, 0), (6, 0), (7, 0)])
+    it.put_all([(0, 0), (1, 0), (2, 0)])
+  })
 }
 
 test "a rebuild for the dead is charged to them, even if it takes in a larger rung" {
@@ -98,10 +94,9 @@ test "a rebuild for the dead is charged to them, even if it takes in a larger ru
   ladder.put_all(List.filled_by(8, n => (n, n)))
   ladder.put_all(List.filled_by(7, n => (8 + n, n)))
   ladder.put_all([(15, 0), (16, 0)])
-  before = ladder.report().costs
-  ladder.remove(8)  // With the buffer, that leaves 8 to rebuild, which is the first rung's level.
-  expect ladder.report().costs
-    == Costs { ..before, max_dead_percent: Cost { builds: 1, entries: 16, largest: 16 } }
+
+  // With the buffer, this leaves 8 to rebuild, which is the first rung's level.
+  expect_builds(edit ladder, Builds { max_dead_percent: [16] }, (edit it) => it.remove(8))
 }
 
 test "the dead of a small rung don't cost a rebuild of a large one, whatever the limit" {

@@ -1,26 +1,22 @@
 // Worked examples of changing a ladder's settings.
-import ladder { Cost, Costs, RungReport, Settings }
+import ladder { RungReport, Settings }
 import ./helpers {
-  Counts, Sums, Voucher, count_entries, loaded, put_each, remove_each, shape, sum, usual,
+  Builds, Counts, Sums, Voucher, count_entries, expect_builds, loaded, put_each, remove_each, shape,
+  sum, usual,
 }
-
-fn builds_of(sizes: [Int]) -> Cost {
-  Cost { builds: sizes.size, entries: sizes.sum(), largest: sizes.max() else 0 }
-}
-
-const just_the_load = Costs { bulk: builds_of([20]) }
 
 test "a higher dead limit puts off a rebuild" {
   var ladder = loaded([(1, 20)])
-  for key in 1..=5 { ladder.remove(key) }
-  ladder.change_settings(Settings { ..ladder.settings, max_dead_percent: 50 })
-  expect ladder.settings == Settings { ..usual, max_dead_percent: 50 }
-  for key in 6..=10 { ladder.remove(key) }
-  expect ladder.report().costs == just_the_load
+  expect_builds(edit ladder, Builds {}, (edit it) => {
+    remove_each(edit it, 1, 5)
+    it.change_settings(Settings { ..it.settings, max_dead_percent: 50 })
+    expect it.settings == Settings { ..usual, max_dead_percent: 50 }
+    remove_each(edit it, 6, 10)
+  })
+
   expect ladder.report().rungs == [RungReport { size: 20, dead: 10 }]
-  ladder.remove(11)
+  expect_builds(edit ladder, Builds { max_dead_percent: [9] }, (edit it) => it.remove(11))
   expect ladder.report().rungs == [RungReport { size: 9, dead: 0 }]
-  expect ladder.report().costs == Costs { ..just_the_load, max_dead_percent: builds_of([9]) }
   expect "{ladder.report()}".lines().any(line => {
     line.words().list().starts_with(["max_dead_percent", "50", "1", "9", "9"])
   })
@@ -28,29 +24,36 @@ test "a higher dead limit puts off a rebuild" {
 
 test "a larger buffer fills later" {
   var ladder = loaded([(1, 20)])
-  put_each(edit ladder, 21, 23)
-  ladder.change_settings(Settings { ..usual, buffer_size: 8 })
-  put_each(edit ladder, 24, 27)
-  expect ladder.report().costs == just_the_load and shape(ladder) == ([20], 7)
-  ladder.put(28, 28)
+  expect_builds(edit ladder, Builds {}, (edit it) => {
+    put_each(edit it, 21, 23)
+    it.change_settings(Settings { ..usual, buffer_size: 8 })
+    put_each(edit it, 24, 27)
+  })
+
+  expect shape(ladder) == ([20], 7)
+  expect_builds(edit ladder, Builds { buffer_size: [8] }, (edit it) => it.put(28, 28))
   expect shape(ladder) == ([20, 8], 0)
-  expect ladder.report().costs == Costs { ..just_the_load, buffer_size: builds_of([8]) }
 }
 
 test "a buffer that's full by the new size becomes a rung, and the call isn't a change" {
   var ladder = loaded([(1, 20)])
-  put_each(edit ladder, 21, 23)
-  ladder.change_settings(Settings { ..usual, buffer_size: 2 })
+  expect_builds(edit ladder, Builds { bulk: [3] }, (edit it) => {
+    put_each(edit it, 21, 23)
+    it.change_settings(Settings { ..usual, buffer_size: 2 })
+  })
+
   expect shape(ladder) == ([20, 3], 0)
-  expect ladder.report().costs == Costs { bulk: builds_of([20, 3]) }
   expect "{ladder.report()}".starts_with("23 keys after 23 changes\n")
 }
 
 test "a new growth decides the later merges" {
   var ladder = loaded([(1, 20)])
-  ladder.change_settings(Settings { ..usual, growth: 4 })
-  put_each(edit ladder, 21, 32)
-  expect shape(ladder) == ([20, 12], 0) and ladder.report().costs.growth == builds_of([8, 12])
+  expect_builds(edit ladder, Builds { buffer_size: [4], growth: [8, 12] }, (edit it) => {
+    it.change_settings(Settings { ..usual, growth: 4 })
+    put_each(edit it, 21, 32)
+  })
+
+  expect shape(ladder) == ([20, 12], 0)
 }
 
 test "the indexes of the buffer and of the dead are kept" {
@@ -80,10 +83,12 @@ test "an empty ladder with new settings acts as one that was made with them" {
 
 test "a full buffer takes in the rungs that it always would" {
   var ladder = loaded([(1, 40), (41, 48), (49, 52)])
-  put_each(edit ladder, 53, 55)
-  ladder.change_settings(Settings { ..usual, buffer_size: 3 })
+  expect_builds(edit ladder, Builds { bulk: [15] }, (edit it) => {
+    put_each(edit it, 53, 55)
+    it.change_settings(Settings { ..usual, buffer_size: 3 })
+  })
+
   expect shape(ladder) == ([40, 15], 0)
-  expect ladder.report().costs == Costs { bulk: builds_of([40, 8, 4, 15]) }
 }
 
 test "a lower dead limit rebuilds just the rungs that are past it" {
@@ -91,18 +96,20 @@ test "a lower dead limit rebuilds just the rungs that are past it" {
   ladder.put(71, 71)
   for key in [1, 2, 3, 41, 61] { ladder.remove(key) }
   expect sum(edit ladder) == 2448
-  costs = ladder.report().costs
-  ladder.change_settings(Settings { ..usual, max_dead_percent: 5 })
-  expect shape(ladder) == ([37, 20, 9], 1) and sum(edit ladder) == 2448
-  expect ladder.report().costs == Costs { ..costs, bulk: builds_of([40, 20, 10, 37, 9]) }
+  expect_builds(edit ladder, Builds { bulk: [37, 9] }, (edit it) => {
+    it.change_settings(Settings { ..usual, max_dead_percent: 5 })
+    expect shape(it) == ([37, 20, 9], 1) and sum(edit it) == 2448
+  })
 }
 
 test "rungs that come to share a level are merged, and the others are kept" {
   var ladder = loaded([(1, 100), (101, 140), (141, 160), (161, 164)])
-  ladder.change_settings(Settings { ..usual, growth: 4 })
+  expect_builds(edit ladder, Builds { bulk: [60] }, (edit it) => {
+    it.change_settings(Settings { ..usual, growth: 4 })
+  })
+
   expect shape(ladder) == ([100, 60, 4], 0)
-  ladder.change_settings(usual)
-  expect ladder.report().costs == Costs { bulk: builds_of([100, 40, 20, 4, 60]) }
+  expect_builds(edit ladder, Builds {}, (edit it) => it.change_settings(usual))
 }
 
 test "indexes of the dead that come to share a level are left for the next sum to build" {
@@ -113,52 +120,55 @@ test "indexes of the dead that come to share a level are left for the next sum t
   }
 
   // They have 8, 4, 2 and 1 entries, and levels now begin at 8 and 64.
-  costs = ladder.report().costs
-  ladder.change_settings(Settings { ..usual, growth: 8 })
-  expect ladder.report().costs == costs and sum(edit ladder) == 4930
-  expect ladder.report().costs.dead_indexes.entries == costs.dead_indexes.entries + 7
+  expect_builds(edit ladder, Builds {}, (edit it) => {
+    it.change_settings(Settings { ..usual, growth: 8 })
+  })
+
+  expect_builds(edit ladder, Builds { dead_indexes: [7] }, (edit it) => {
+    expect sum(edit it) == 4930
+  })
 }
 
 // Levels begin at 64, 128 and 256, and no rung is rebuilt for its dead until the settings change.
 const lenient = Settings { max_dead_percent: 100 }
 
-// The new settings take one build, and every key from 1 to `last` is as it was.
-fn expect_one_build(edit ladder: Sums, settings: Settings, size: Size, last: Int) {
-  costs = ladder.report().costs
+// Changes the settings, and expects every key from 1 to `last` to be as it was.
+fn retune(edit ladder: Sums, last: Int, settings: Settings = Settings {}) {
   values = List.filled_by(last, n => copy ladder.get(n + 1))
   ladder.change_settings(settings)
-  bulk = Cost { ..costs.bulk, builds: costs.bulk.builds + 1, entries: costs.bulk.entries + size }
-  expect ladder.report().costs == Costs { ..costs, bulk }
   for n, value in values { expect ladder.get(n + 1) == value }
 }
 
 test "a rung that shrinks moves after a larger one, and later merges find it there" {
   var ladder = loaded([(1, 300), (301, 428)], lenient)
   remove_each(edit ladder, 11, 300)
-  expect_one_build(edit ladder, Settings {}, size: 10, last: 428)
+  expect_builds(edit ladder, Builds { bulk: [10] }, (edit it) => retune(edit it, last: 428))
   expect shape(ladder) == ([128, 10], 0)
-  put_each(edit ladder, 501, 532)
-  expect shape(ladder) == ([128, 42], 0) and ladder.report().costs.growth == builds_of([42])
+  expect_builds(edit ladder, Builds { growth: [42] }, (edit it) => put_each(edit it, 501, 532))
+  expect shape(ladder) == ([128, 42], 0)
 }
 
 test "a rung that shrinks is merged with the one on its new level" {
   var ladder = loaded([(1, 300), (301, 428), (429, 468)], lenient)
   remove_each(edit ladder, 11, 300)
-  expect_one_build(edit ladder, Settings {}, size: 50, last: 468)
+  expect_builds(edit ladder, Builds { bulk: [50] }, (edit it) => retune(edit it, last: 468))
   expect shape(ladder) == ([128, 50], 0)
 }
 
 test "a rung that shrinks can go between two others" {
   var ladder = loaded([(1, 300), (301, 428), (429, 468)], lenient)
   remove_each(edit ladder, 101, 300)
-  expect_one_build(edit ladder, Settings {}, size: 100, last: 468)
+  expect_builds(edit ladder, Builds { bulk: [100] }, (edit it) => retune(edit it, last: 468))
   expect shape(ladder) == ([128, 100, 40], 0)
 }
 
 test "a rung can shed its dead and move down for a new growth too" {
   var ladder = loaded([(1, 1000), (1001, 1400)], lenient)
   remove_each(edit ladder, 11, 1000)
-  expect_one_build(edit ladder, Settings { ..lenient, growth: 8 }, size: 10, last: 1400)
+  expect_builds(edit ladder, Builds { bulk: [10] }, (edit it) => {
+    retune(edit it, last: 1400, settings: Settings { ..lenient, growth: 8 })
+  })
+
   expect shape(ladder) == ([400, 10], 0)
 }
 
@@ -167,7 +177,7 @@ test "a rung that's passed keeps its indexes of the dead, and the buffer keeps i
   remove_each(edit ladder, 11, 302)
   ladder.put(500, 500)
   expect sum(edit ladder) == 46_608
-  expect_one_build(edit ladder, Settings {}, size: 10, last: 500)
+  expect_builds(edit ladder, Builds { bulk: [10] }, (edit it) => retune(edit it, last: 500))
   report = ladder.report()
   expect report.rungs == [RungReport { size: 128, dead: 2 }, RungReport { size: 10, dead: 0 }]
   expect report.buffered == 1
@@ -188,9 +198,8 @@ test "a full buffer counts as one rung, which a rung that shrinks can pass" {
   remove_each(edit ladder, 13, 600)
   remove_each(edit ladder, 604, 800)
   put_each(edit ladder, 865, 884)
-  ladder.change_settings(usual)
+  expect_builds(edit ladder, Builds { bulk: [20, 12, 3] }, (edit it) => it.change_settings(usual))
   expect shape(ladder) == ([64, 20, 12, 3], 0) and sum(edit ladder) == 72_654
-  expect ladder.report().costs.bulk == builds_of([600, 200, 64, 20, 12, 3])
 }
 
 test "a full buffer is merged with a rung that has shrunk to its level" {
@@ -198,15 +207,14 @@ test "a full buffer is merged with a rung that has shrunk to its level" {
   remove_each(edit ladder, 19, 600)
   remove_each(edit ladder, 604, 800)
   put_each(edit ladder, 865, 884)
-  ladder.change_settings(usual)
+  expect_builds(edit ladder, Builds { bulk: [38, 3] }, (edit it) => it.change_settings(usual))
   expect shape(ladder) == ([64, 38, 3], 0) and sum(edit ladder) == 72_747
-  expect ladder.report().costs.bulk == builds_of([600, 200, 64, 38, 3])
 }
 
 test "a million keys that shrink to 10 don't take 400,000 others with them" {
   var ladder = loaded([(1, 1_000_000), (1_000_001, 1_400_000)], lenient)
   remove_each(edit ladder, 11, 1_000_000)
-  expect_one_build(edit ladder, Settings {}, size: 10, last: 1_400_000)
+  expect_builds(edit ladder, Builds { bulk: [10] }, (edit it) => retune(edit it, last: 1_400_000))
   expect shape(ladder) == ([400_000, 10], 0) and ladder.size() == 400_010
 }
 
