@@ -1,6 +1,9 @@
-import ladder { Cost, Costs, Settings }
+import ladder { Cost, Costs, RungReport, Settings }
 import random
-import ./helpers { Builds, Values, expect_builds, query, rung_indexes, values }
+import ./helpers {
+  Builds, Values, expect_builds, loaded, put_each, query, remove_each, rung_indexes, shape, usual,
+  values,
+}
 
 test "each build is charged to the setting that called for it" {
   var ladder = Values.new(values, Settings { buffer_size: 4 })
@@ -47,6 +50,41 @@ test "a new ladder has cost nothing, even after a query" {
   query(edit ladder)
   expect ladder.report().costs == Costs {}
   expect "{ladder.report()}".starts_with("0 keys after 0 changes\nrungs: none\n")
+}
+
+test "a new ladder has no cost per change to print" {
+  rows = "{Values.new(values, usual).report()}".lines()[4..].map(row => copy row)
+  expect rows.size == 5 and rows.all(row => row.ends_with(" -"))
+}
+
+test "a full buffer doesn't take in a rung whose dead keep it on a higher level" {
+  var ladder = loaded([(1, 8)], Settings { ..usual, max_dead_percent: 50 })
+  expect_builds(edit ladder, Builds { buffer_size: [4] }, (edit it) => {
+    remove_each(edit it, 1, 3)
+    put_each(edit it, 9, 12)
+  })
+
+  expect ladder.report().rungs == [RungReport { size: 8, dead: 3 }, RungReport { size: 4, dead: 0 }]
+}
+
+test "putting the value that a key already has is a change, and replaces its entry" {
+  var ladder = loaded([(1, 8)])
+  expect_builds(edit ladder, Builds {}, (edit it) => put_each(edit it, 1, 2))
+  expect ladder.report().rungs == [RungReport { size: 8, dead: 2 }] and shape(ladder) == ([8], 2)
+  expect_builds(edit ladder, Builds { max_dead_percent: [8] }, (edit it) => it.put(3, 3))
+  expect ladder.report().changes == 11
+}
+
+test "a rung that's all dead outlasts calls that change nothing, and compacting it is no build" {
+  var ladder = loaded([(1, 8)], Settings { ..usual, max_dead_percent: 100 })
+  remove_each(edit ladder, 1, 8)
+  report = ladder.report()
+  expect report.changes == 16 and report.rungs == [RungReport { size: 8, dead: 8 }]
+  ladder.put_all([])
+  ladder.remove(1)
+  expect ladder.report() == report
+  expect_builds(edit ladder, Builds {}, (edit it) => it.compact())
+  expect shape(ladder) == ([], 0)
 }
 
 test "queries index the buffer once for each time that it has changed" {

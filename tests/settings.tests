@@ -187,6 +187,20 @@ test "a rung that's passed keeps its indexes of the dead, and the buffer keeps i
   expect sum(edit ladder) == 46_203
 }
 
+test "a rung that has moved for a dead limit of 0 is rebuilt in its new place" {
+  var ladder = loaded([(1, 40), (41, 60), (61, 70)], Settings { ..usual, max_dead_percent: 100 })
+  remove_each(edit ladder, 6, 40)
+  ladder.put(71, 71)
+  expect_builds(edit ladder, Builds { bulk: [5] }, (edit it) => {
+    it.change_settings(Settings { ..usual, max_dead_percent: 0 })
+  })
+
+  expect shape(ladder) == ([20, 10, 5], 1)
+  expect_builds(edit ladder, Builds { max_dead_percent: [4] }, (edit it) => it.remove(1))
+  expect_builds(edit ladder, Builds { max_dead_percent: [19] }, (edit it) => it.remove(41))
+  expect shape(ladder) == ([19, 10, 4], 1)
+}
+
 test "a full buffer counts as one rung, which a rung that shrinks can pass" {
   var ladder = loaded([(1, 300)], lenient)
   remove_each(edit ladder, 4, 300)

@@ -98,6 +98,19 @@ test "a rung with nothing live isn't asked, and a ladder with no keys asks nothi
   expect sum_without_building(edit ladder) == 0 and formula(edit ladder) == "0"
 }
 
+test "a copy of a ladder shares nothing with the original" {
+  var original = loaded([(1, 20)])
+  original.remove(3)
+  expect sum(edit original) == 207
+  report = original.report()
+  var other = copy original
+  other.remove(4)
+  other.put(21, 21)
+  other.compact()
+  expect sum(edit other) == 224
+  expect sum(edit original) == 207 and original.report() == report
+}
+
 data Stop { call: Int }
 
 test "a query that fails keeps and counts what it built" {
