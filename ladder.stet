@@ -230,10 +230,10 @@ pub fn Ladder.query<K: Key + Copy + Owned, V: Owned, Index: Owned, Answer: Owned
   claim identical(@layout.store, old @layout.store)
   claim @settings == old @settings and @changes == old @changes
   claim counts_each_build(old @layout, @layout, old @costs, @costs)
-  claim charges_only(old self, self, :buffer)
+  claim charges_only(old self, self, :buffer_size)
 
   if @size() == 0 { return empty }  // There may still be rungs, with nothing live in them.
-  charge(edit @costs, :buffer, @layout.index_buffer())
+  charge(edit @costs, :buffer_size, @layout.index_buffer())
   var answer = empty
   for rung in @layout.rungs {
     answer = combine(answer, ask(rung.built.index, @layout.view(rung.start, rung.end)))
@@ -267,7 +267,7 @@ pub fn Ladder.subtracting_query<K: Key + Copy + Owned, V: Copy + Owned, Index: O
   // Apart from the dead, it only charges for the buffer's index, as `query` does.
   claim {
     between = Costs { ..@costs, dead_indexes: (old @costs).dead_indexes }
-    between == old @costs or is_charged_once(old @costs, between, :buffer)
+    between == old @costs or is_charged_once(old @costs, between, :buffer_size)
   }
 
   claim @costs.dead_indexes.builds <= (old @costs).dead_indexes.builds + @layout.rungs.size
@@ -278,7 +278,7 @@ pub fn Ladder.subtracting_query<K: Key + Copy + Owned, V: Copy + Owned, Index: O
 
   if @size() == 0 { return empty }
   index_all_dead(edit @layout, edit @costs)
-  charge(edit @costs, :buffer, @layout.index_buffer())
+  charge(edit @costs, :buffer_size, @layout.index_buffer())
   var answer = empty
   for rung in @layout.rungs {
     if rung.live() == 0 { continue }
@@ -394,8 +394,8 @@ spec fn payer<K: Key + Copy + Owned, V: Owned, Index: Owned>(
   key: K,
   after: Ladder<K, V, Index>,
 ) -> Cause {
-  if death_passes_limit(before, key) { return :too_many_dead }
-  if after.layout.rungs.size > before.layout.rungs.size { :buffer } else { :merge }
+  if death_passes_limit(before, key) { return :max_dead_percent }
+  if after.layout.rungs.size > before.layout.rungs.size { :buffer_size } else { :growth }
 }
 
 spec fn death_passes_limit<K: Key + Copy + Owned, V: Owned, Index: Owned>(

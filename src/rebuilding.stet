@@ -54,11 +54,11 @@ pub inline fn settle<K: Key + Copy + Owned, V: Owned, Index: Owned>(
   claim if sole_payer is some(cause) { spares_others(old costs, costs, cause) }
   claim if settings.max_dead_percent > 0 or not any_too_dead(old layout.rungs, settings) {
     cause: Cause = if any_too_dead(old layout.rungs, settings) {
-      :too_many_dead
+      :max_dead_percent
     } else if layout.rungs.size > (old layout.rungs).size {
-      :buffer
+      :buffer_size
     } else {
-      :merge
+      :growth
     }
 
     costs == old costs or is_charged_once(old costs, costs, sole_payer else cause)
@@ -91,7 +91,7 @@ pub inline fn settle<K: Key + Copy + Owned, V: Owned, Index: Owned>(
     charge(edit costs, sole_payer else cause, built)
   }
 
-  rebuild_hit_rungs(edit layout, edit costs, settings, sole_payer else :too_many_dead)
+  rebuild_hit_rungs(edit layout, edit costs, settings, sole_payer else :max_dead_percent)
 }
 
 // Makes a rung of the buffer, for a dead limit of 0. Returns the build's cause and its size.
@@ -111,7 +111,7 @@ fn rebuild_buffer<K: Key + Copy + Owned, V: Owned, Index: Owned>(
     kept = layout.rungs.size - 1
     identical(layout.rungs[..kept], before.rungs[..kept])
       and layout.rungs[kept].dead == 0
-      and (result.0 is :too_many_dead) == any_partly_dead(before.rungs[kept..])
+      and (result.0 is :max_dead_percent) == any_partly_dead(before.rungs[kept..])
   }
 
   claim every number in 0..layout.rungs.size {
@@ -122,12 +122,12 @@ fn rebuild_buffer<K: Key + Copy + Owned, V: Owned, Index: Owned>(
     not is_out_of_reach(before, number, settings)
   }
 
-  claim result.0 is :buffer | :merge | :too_many_dead
-  claim if result.0 is not :too_many_dead {
-    (result.0 is :buffer) == (layout.rungs.size > before.rungs.size)
+  claim result.0 is :buffer_size | :growth | :max_dead_percent
+  claim if result.0 is not :max_dead_percent {
+    (result.0 is :buffer_size) == (layout.rungs.size > before.rungs.size)
   }
 
-  claim if result.0 is not :too_many_dead and has_one_death_at_most(before.rungs) {
+  claim if result.0 is not :max_dead_percent and has_one_death_at_most(before.rungs) {
     result.0 == buffer_payer(before.rungs, before.buffer().size, settings)
   }
 
@@ -146,11 +146,11 @@ fn rebuild_buffer<K: Key + Copy + Owned, V: Owned, Index: Owned>(
 
   // A rung with nothing live needs no build, so its dead don't pay for this one.
   cause: Cause = if layout.rungs[first..].any(rung => 0 < rung.dead < rung.size()) {
-    :too_many_dead
+    :max_dead_percent
   } else if first < layout.rungs.size {
-    :merge
+    :growth
   } else {
-    :buffer
+    :buffer_size
   }
 
   (cause, layout.rebuild_from(first))
@@ -374,25 +374,25 @@ fn rebuild_together<K: Key + Copy + Owned, V: Owned, Index: Owned>(
     number < (old layout.rungs).size and identical(layout.rungs[number], (old layout.rungs)[number])
   }
 
-  claim (result.0 is :too_many_dead) == any_too_dead(old layout.rungs, settings)
-  claim result.0 is :buffer | :merge | :too_many_dead
-  claim if result.1 > 0 and result.0 is not :too_many_dead {
-    (result.0 is :buffer) == (layout.rungs.size > (old layout.rungs).size)
+  claim (result.0 is :max_dead_percent) == any_too_dead(old layout.rungs, settings)
+  claim result.0 is :buffer_size | :growth | :max_dead_percent
+  claim if result.1 > 0 and result.0 is not :max_dead_percent {
+    (result.0 is :buffer_size) == (layout.rungs.size > (old layout.rungs).size)
   }
 
   overdue = layout.rungs.find_where(rung => settings.has_too_many_dead(rung.dead, rung.size()))
-  if overdue is none and layout.buffer().size < settings.buffer_size { return (:buffer, 0) }
+  if overdue is none and layout.buffer().size < settings.buffer_size { return (:buffer_size, 0) }
 
   // The smaller rungs always go in too, which leaves fewer to search. Since they're on lower
   // levels, they only add a constant factor to the work.
   first = first_to_absorb(layout, settings, overdue else layout.rungs.size)
   is_merge = first < layout.rungs.size
   cause: Cause = if overdue is not none {
-    :too_many_dead
+    :max_dead_percent
   } else if is_merge {
-    :merge
+    :growth
   } else {
-    :buffer
+    :buffer_size
   }
 
   (cause, layout.rebuild_from(first))
@@ -637,7 +637,7 @@ pub fn index_all_dead<K: Key + Copy + Owned, V: Copy + Owned, Index: Owned>(
   claim every rung in layout.rungs { is_ready_to_subtract(rung) }
   claim if every rung in before.rungs { is_ready_to_subtract(rung) } { costs == old costs }
   claim counts_each_build(before, layout, old costs, costs)
-  claim spares_others(old costs, costs, :dead_index)
+  claim spares_others(old costs, costs, :dead_indexes)
   claim costs.dead_indexes.builds <= (old costs).dead_indexes.builds + layout.rungs.size
 
   spec start = layout
@@ -652,10 +652,10 @@ pub fn index_all_dead<K: Key + Copy + Owned, V: Copy + Owned, Index: Owned>(
 
     invariant if was_ready { costs == old costs }
     invariant counts_each_build(start, layout, old costs, costs)
-    invariant spares_others(old costs, costs, :dead_index)
+    invariant spares_others(old costs, costs, :dead_indexes)
     invariant costs.dead_indexes.builds <= (old costs).dead_indexes.builds + number
 
-    charge(edit costs, :dead_index, layout.index_dead(number))
+    charge(edit costs, :dead_indexes, layout.index_dead(number))
   }
 }
 
@@ -746,7 +746,7 @@ pub spec fn is_charged_apart(
 ) -> Bool {
   between = Costs { ..after, max_dead_percent: before.max_dead_percent }
   (between == before or (for_buffer is some(cause) and is_charged_once(before, between, cause)))
-    and if dead_pay { is_charged_once(between, after, :too_many_dead) } else { after == between }
+    and if dead_pay { is_charged_once(between, after, :max_dead_percent) } else { after == between }
 }
 
 // The setting that pays for a buffer of this size when nothing has died, or none if it isn't full.
@@ -756,8 +756,8 @@ pub spec fn buffer_payer<K: Owned, V: Owned, Index: Owned>(
   settings: Settings,
 ) -> Cause? {
   if not (settings.buffer_size <= size <= 1 << 56) { return none }
-  last = rungs.last() else return :buffer
-  if settings.level(last.size()) <= settings.level(size) { :merge } else { :buffer }
+  last = rungs.last() else return :buffer_size
+  if settings.level(last.size()) <= settings.level(size) { :growth } else { :buffer_size }
 }
 
 // Whether these rungs fit the settings, and would go on fitting with the groups' rungs before them.

@@ -12,7 +12,8 @@ pub data Cost {
   largest: Int = 0,
 }
 
-// Each build is charged to one of these, named for the setting that called for it.
+// The report's rows. Each build is charged to just one. The first three are named for the setting
+// that called for the build, and the last two are for builds that the caller chose.
 pub data Costs {
   // Indexing the buffer by itself, because it was full or for a query.
   buffer_size: Cost = Cost {},
@@ -20,14 +21,14 @@ pub data Costs {
   growth: Cost = Cost {},
   // Rebuilding a rung that had too many dead entries, and whatever was merged with it.
   max_dead_percent: Cost = Cost {},
-  // Whatever `put_all`, `compact` and `change_settings` built, which is the caller's choice more
-  // than a setting's.
+  // Whatever `put_all`, `compact` and `change_settings` built.
   bulk: Cost = Cost {},
   // Indexing a rung's dead entries, which only a subtracting query does.
   dead_indexes: Cost = Cost {},
 }
 
-pub type Cause = buffer | merge | too_many_dead | bulk | dead_index
+// Picks the row of `Costs` that has the same name.
+pub type Cause = buffer_size | growth | max_dead_percent | bulk | dead_indexes
 
 pub fn Costs.total(self) -> Cost {
   claim result.builds == @builds_in_all()
@@ -70,11 +71,11 @@ pub fn charge(edit costs: Costs, cause: Cause, size: Size) {
 
   if size == 0 { return }
   edit cost = match cause {
-    :buffer => costs.buffer_size
-    :merge => costs.growth
-    :too_many_dead => costs.max_dead_percent
+    :buffer_size => costs.buffer_size
+    :growth => costs.growth
+    :max_dead_percent => costs.max_dead_percent
     :bulk => costs.bulk
-    :dead_index => costs.dead_indexes
+    :dead_indexes => costs.dead_indexes
   }
 
   cost.builds += 1
@@ -84,11 +85,11 @@ pub fn charge(edit costs: Costs, cause: Cause, size: Size) {
 
 // Whether one build of this size has been added to the cause's cost, and the rest are as they were.
 pub spec fn is_charged(before: Costs, after: Costs, cause: Cause, size: Int) -> Bool {
-  has_grown(before.buffer_size, after.buffer_size, cause is :buffer, size)
-    and has_grown(before.growth, after.growth, cause is :merge, size)
-    and has_grown(before.max_dead_percent, after.max_dead_percent, cause is :too_many_dead, size)
+  has_grown(before.buffer_size, after.buffer_size, cause is :buffer_size, size)
+    and has_grown(before.growth, after.growth, cause is :growth, size)
+    and has_grown(before.max_dead_percent, after.max_dead_percent, cause is :max_dead_percent, size)
     and has_grown(before.bulk, after.bulk, cause is :bulk, size)
-    and has_grown(before.dead_indexes, after.dead_indexes, cause is :dead_index, size)
+    and has_grown(before.dead_indexes, after.dead_indexes, cause is :dead_indexes, size)
 }
 
 // The same, for a build of any size.
@@ -98,11 +99,11 @@ pub spec fn is_charged_once(before: Costs, after: Costs, cause: Cause) -> Bool {
 
 // Whether every other cause's cost is as it was.
 pub spec fn spares_others(before: Costs, after: Costs, cause: Cause) -> Bool {
-  (cause is :buffer or after.buffer_size == before.buffer_size)
-    and (cause is :merge or after.growth == before.growth)
-    and (cause is :too_many_dead or after.max_dead_percent == before.max_dead_percent)
+  (cause is :buffer_size or after.buffer_size == before.buffer_size)
+    and (cause is :growth or after.growth == before.growth)
+    and (cause is :max_dead_percent or after.max_dead_percent == before.max_dead_percent)
     and (cause is :bulk or after.bulk == before.bulk)
-    and (cause is :dead_index or after.dead_indexes == before.dead_indexes)
+    and (cause is :dead_indexes or after.dead_indexes == before.dead_indexes)
 }
 
 spec fn has_grown(before: Cost, after: Cost, pays: Bool, size: Int) -> Bool {
