@@ -5,7 +5,7 @@ import ./layout {
   Layout, Rung, built_once, differ_only_in_dead_indexes, is_moved, is_ready_to_subtract,
 }
 import ./plan { Group, Part, cheapest_groups, end_of, is_above, is_cheaper_sorted }
-import ./report { Cause, Costs, charge, is_charged_once, spares_others }
+import ./report { Cause, Costs, cause_of, charge, is_charged_once, spares_others }
 import ./schedule { Settings, levels_grow_with_size }
 
 // Does the rebuilding that the settings call for after a change, if any. Each build is charged to
@@ -145,14 +145,8 @@ fn rebuild_buffer<K: Key + Copy + Owned, V: Owned, Index: Owned>(
   prove layout.live_from(layout.rungs.size) == layout.buffer().size
 
   // A rung with nothing live needs no build, so its dead don't pay for this one.
-  cause: Cause = if layout.rungs[first..].any(rung => 0 < rung.dead < rung.size()) {
-    :max_dead_percent
-  } else if first < layout.rungs.size {
-    :growth
-  } else {
-    :buffer_size
-  }
-
+  is_for_dead = layout.rungs[first..].any(rung => 0 < rung.dead < rung.size())
+  cause = cause_of(is_for_dead, is_merge: first < layout.rungs.size)
   (cause, layout.rebuild_from(first))
 }
 
@@ -386,15 +380,7 @@ fn rebuild_together<K: Key + Copy + Owned, V: Owned, Index: Owned>(
   // The smaller rungs always go in too, which leaves fewer to search. Since they're on lower
   // levels, they only add a constant factor to the work.
   first = first_to_absorb(layout, settings, overdue else layout.rungs.size)
-  is_merge = first < layout.rungs.size
-  cause: Cause = if overdue is not none {
-    :max_dead_percent
-  } else if is_merge {
-    :growth
-  } else {
-    :buffer_size
-  }
-
+  cause = cause_of(is_for_dead: overdue is not none, is_merge: first < layout.rungs.size)
   (cause, layout.rebuild_from(first))
 }
 

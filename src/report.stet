@@ -30,6 +30,13 @@ pub data Costs {
 // Picks the row of `Costs` that has the same name.
 pub type Cause = buffer_size | growth | max_dead_percent | bulk | dead_indexes
 
+// Which setting pays for a rung that a put or a removal builds.
+pub table cause_of(is_for_dead: Bool, is_merge: Bool) -> Cause {
+  true  | _     => :max_dead_percent
+  false | true  => :growth
+  false | false => :buffer_size
+}
+
 pub fn Costs.total(self) -> Cost {
   claim result.builds == @builds_in_all()
   claim result.entries == @entries_in_all()
