@@ -46,7 +46,7 @@ pub inline fn settle<K: Key + Copy + Owned, V: Owned, Index: Owned>(
 
   claim if settings.max_dead_percent == 0 {
     every number, rung in old layout.rungs {
-      if can_stay(old layout, number, settings) { has_rung(layout.rungs, rung) }
+      if is_left_alone(old layout, number, settings) { has_rung(layout.rungs, rung) }
     }
   }
 
@@ -131,7 +131,7 @@ fn rebuild_buffer<K: Key + Copy + Owned, V: Owned, Index: Owned>(
     result.0 == buffer_payer(before.rungs, before.buffer().size, settings)
   }
 
-  first = first_to_merge(layout, settings, layout.rungs.size)
+  first = first_to_merge(layout, settings, layout.rungs.size, :live)
   prove layout.live_from(first) >= layout.live_from(layout.rungs.size)
   prove layout.live_from(first) > 0
   prove if layout.rungs.last() is some(last) and last.dead == 1 and last.live() == 0 {
@@ -170,7 +170,7 @@ fn rebuild_hit_rungs<K: Key + Copy + Owned, V: Owned, Index: Owned>(
   }
 
   claim every number, rung in before.rungs {
-    if can_stay(before, number, settings) { has_rung(layout.rungs, rung) }
+    if is_left_alone(before, number, settings) { has_rung(layout.rungs, rung) }
   }
 
   claim if is_clean(before.rungs) { identical(layout, before) and costs == old costs }
@@ -200,7 +200,7 @@ fn rebuild_hit_rungs<K: Key + Copy + Owned, V: Owned, Index: Owned>(
     }
 
     invariant every n in kept..start.rungs.size {
-      if can_stay(start, n, settings) { has_rung(layout.rungs[kept..], start.rungs[n]) }
+      if is_left_alone(start, n, settings) { has_rung(layout.rungs[kept..], start.rungs[n]) }
     }
 
     invariant counts_each_build(start, layout, old costs, costs)
@@ -223,13 +223,13 @@ fn rebuild_hit_rungs<K: Key + Copy + Owned, V: Owned, Index: Owned>(
     spec previous = layout.rungs
     prove number < kept
     prove every n in first..start.rungs.size {
-      if can_stay(start, n, settings) { has_rung(previous[end..], start.rungs[n]) }
+      if is_left_alone(start, n, settings) { has_rung(previous[end..], start.rungs[n]) }
     } by {
-      prove if can_stay(start, n, settings) and n < kept {
+      prove if is_left_alone(start, n, settings) and n < kept {
         end <= n and is_moved(previous[end..][n - end], start.rungs[n])
       }
 
-      prove if can_stay(start, n, settings) and n >= kept and kept < end {
+      prove if is_left_alone(start, n, settings) and n >= kept and kept < end {
         not is_moved(previous[kept], start.rungs[n])
       }
     }
@@ -237,7 +237,7 @@ fn rebuild_hit_rungs<K: Key + Copy + Owned, V: Owned, Index: Owned>(
     charge(edit costs, cause, layout.rebuild_between(first, end))
     spec moved = layout.rungs.size - (previous.size - end)
     prove every n in first..start.rungs.size {
-      if can_stay(start, n, settings) { has_rung(layout.rungs[first..], start.rungs[n]) }
+      if is_left_alone(start, n, settings) { has_rung(layout.rungs[first..], start.rungs[n]) }
     } by {
       moved_rungs_are_kept(previous[end..], layout.rungs[first..], start.rungs[n])
     }
@@ -290,7 +290,7 @@ fn rungs_to_rebuild<K: Key + Copy + Owned, V: Owned, Index: Owned>(
   joins_next = layout.rungs.get(number + 1) is some(next)
     and settings.level(live) <= settings.level(next.size())
   end = number + 1 + Int(joins_next)
-  first = first_to_merge(layout, settings, number, spared: layout.live_from(end))
+  first = first_to_merge(layout, settings, number, :live, spared: layout.live_from(end))
   spec size = layout.live_from(first) - layout.live_from(end)
   prove layout.live_from(first) >= layout.live_from(number)
   prove layout.live_from(number) == live + layout.live_from(number + 1)
@@ -310,25 +310,43 @@ fn rungs_to_rebuild<K: Key + Copy + Owned, V: Owned, Index: Owned>(
   (first, end)
 }
 
+// How a rung's level is judged when a new rung after it may take it in. Its dead count if it may
+// keep them, since it then stays on the level of its `size`. They don't if this call is sure to
+// drop them, as a change does with a dead limit of 0, since it ends up on the level of its `live`
+// entries.
+type Measure = size | live
+
+fn measure_of<K: Owned, V: Owned, Index: Owned>(rung: Rung<K, V, Index>, measure: Measure) -> Int {
+  match measure {
+    :size => rung.size()
+    :live => rung.live()
+  }
+}
+
 // A new rung is to be made of the live entries from rung `from` on, but for the last `spared` of
-// them. It absorbs each earlier rung that wouldn't be on a higher level. Returns where those begin.
+// them. It takes in each earlier rung that wouldn't be on a higher level, and this returns where
+// those begin. That's worked out before anything is built, so no index is made to be thrown away.
 fn first_to_merge<K: Key + Copy + Owned, V: Owned, Index: Owned>(
   layout: Layout<K, V, Index>,
   settings: Settings,
   from: Size,
+  measure: Measure,
   spared: Size = 0,
 ) -> Size {
   require from <= layout.rungs.size
   claim result <= from
   claim result == 0
     or (spared <= layout.live_from(result)
-      and settings.level(layout.rungs[result - 1].live())
+      and settings.level(measure_of(layout.rungs[result - 1], measure))
         > settings.level(layout.live_from(result) - spared))
-  claim every number in result..from { not is_out_of_reach(layout, number, settings) }
+  claim every number in result..from {
+    settings.level(measure_of(layout.rungs[number], measure))
+      <= settings.level(layout.live_from(number + 1))
+  }
 
   var first = from
   while first > 0
-      and settings.level(layout.rungs[first - 1].live())
+      and settings.level(measure_of(layout.rungs[first - 1], measure))
         <= settings.level(layout.live_from(first) - spared) {
     proof levels_grow_with_size(settings, layout.live_from(first) - spared, layout.live_from(first))
     first -= 1
@@ -379,27 +397,9 @@ fn rebuild_together<K: Key + Copy + Owned, V: Owned, Index: Owned>(
 
   // The smaller rungs always go in too, which leaves fewer to search. Since they're on lower
   // levels, they only add a constant factor to the work.
-  first = first_to_absorb(layout, settings, overdue else layout.rungs.size)
+  first = first_to_merge(layout, settings, overdue else layout.rungs.size, :size)
   cause = cause_of(is_for_dead: overdue is not none, is_merge: first < layout.rungs.size)
   (cause, layout.rebuild_from(first))
-}
-
-// A new rung is to be made of the live entries from rung `from` on. It absorbs each earlier rung
-// that isn't on a higher level as it stands, and this returns where those begin. That's all worked
-// out before anything is built, so that no index is made just to be thrown away.
-fn first_to_absorb<K: Key + Copy + Owned, V: Owned, Index: Owned>(
-  layout: Layout<K, V, Index>,
-  settings: Settings,
-  from: Size,
-) -> Size {
-  var first = from
-  while first > 0
-      and settings.level(layout.rungs[first - 1].size())
-        <= settings.level(layout.live_from(first)) {
-    first -= 1
-  }
-
-  first
 }
 
 // Makes the rungs and the buffer fit new settings, in the cheapest way that plan.stet finds.
@@ -434,7 +434,7 @@ pub fn refit<K: Key + Copy + Owned, V: Owned, Index: Owned>(
 
   // What a full buffer takes in is settled first, so from here on it counts as one rung.
   if is_full {
-    layout.spill(first_to_absorb(layout, settings, layout.rungs.size))
+    layout.spill(first_to_merge(layout, settings, layout.rungs.size, :size))
   }
 
   prove layout.buffer().size >= before.buffer().size
@@ -687,7 +687,9 @@ spec fn is_out_of_reach<K: Key + Copy + Owned, V: Owned, Index: Owned>(
     and settings.level(layout.live_from(number + 1)) < settings.level(layout.rungs[number].live())
 }
 
-spec fn can_stay<K: Key + Copy + Owned, V: Owned, Index: Owned>(
+// Whether a change has no reason to rebuild this rung. It has nothing dead, the entries after it
+// can't reach its level, and no larger rung has shrunk to that.
+spec fn is_left_alone<K: Key + Copy + Owned, V: Owned, Index: Owned>(
   layout: Layout<K, V, Index>,
   number: Int,
   settings: Settings,
