@@ -6,12 +6,13 @@
 
 pub module
 
+import ./src/indexing_dead { index_all_dead }
 import ./src/layout {
   Layout, Rung, differ_only_in_dead, differ_only_in_dead_indexes, is_ready_to_subtract,
 }
 import ./src/rebuilding {
   any_partly_dead, any_too_dead, buffer_payer, counts_each_build, has_one_death_at_most,
-  index_all_dead, is_charged_apart, levels_descend, refit, settle,
+  is_charged_apart, levels_descend, refit, settle,
 }
 import ./src/report { Cause, charge, is_charged_once, spares_others }
 import ./src/schedule
