@@ -12,8 +12,9 @@ import ./src/layout {
 }
 import ./src/rebuilding {
   any_partly_dead, any_too_dead, buffer_payer, counts_each_build, has_one_death_at_most,
-  is_charged_apart, levels_descend, refit, settle,
+  is_charged_apart, levels_descend, settle,
 }
+import ./src/refitting { refit }
 import ./src/report { Cause, charge, is_charged_once, spares_others }
 import ./src/schedule
 import ./src/store { live_count }

@@ -1,8 +1,7 @@
-// Decides what to rebuild after a change or for new settings, and which setting pays.
+// Decides what to rebuild after a change, and which setting pays.
 
 import ./built { Built }
 import ./layout { Layout, Rung, built_once, is_moved }
-import ./plan { Group, Part, cheapest_groups, end_of, is_above, is_cheaper_sorted }
 import ./report { Cause, Costs, cause_of, charge, is_charged_once, spares_others }
 import ./schedule { Settings, levels_grow_with_size }
 
@@ -312,9 +311,12 @@ fn rungs_to_rebuild<K: Key + Copy + Owned, V: Owned, Index: Owned>(
 // keep them, since it then stays on the level of its `size`. They don't if this call is sure to
 // drop them, as a change does with a dead limit of 0, since it ends up on the level of its `live`
 // entries.
-type Measure = size | live
+pub type Measure = size | live
 
-fn measure_of<K: Owned, V: Owned, Index: Owned>(rung: Rung<K, V, Index>, measure: Measure) -> Int {
+pub fn measure_of<K: Owned, V: Owned, Index: Owned>(
+  rung: Rung<K, V, Index>,
+  measure: Measure,
+) -> Int {
   match measure {
     :size => rung.size()
     :live => rung.live()
@@ -324,7 +326,7 @@ fn measure_of<K: Owned, V: Owned, Index: Owned>(rung: Rung<K, V, Index>, measure
 // A new rung is to be made of the live entries from rung `from` on, but for the last `spared` of
 // them. It takes in each earlier rung that wouldn't be on a higher level, and this returns where
 // those begin. That's worked out before anything is built, so no index is made to be thrown away.
-fn first_to_merge<K: Key + Copy + Owned, V: Owned, Index: Owned>(
+pub fn first_to_merge<K: Key + Copy + Owned, V: Owned, Index: Owned>(
   layout: Layout<K, V, Index>,
   settings: Settings,
   from: Size,
@@ -398,215 +400,6 @@ fn rebuild_together<K: Key + Copy + Owned, V: Owned, Index: Owned>(
   first = first_to_merge(layout, settings, overdue else layout.rungs.size, :size)
   cause = cause_of(is_for_dead: overdue is not none, is_merge: first < layout.rungs.size)
   (cause, layout.rebuild_from(first))
-}
-
-// Makes the rungs and the buffer fit new settings, in the cheapest way that plan.stet finds.
-pub fn refit<K: Key + Copy + Owned, V: Owned, Index: Owned>(
-  edit layout: Layout<K, V, Index>,
-  edit costs: Costs,
-  settings: Settings,
-) {
-  spec before = old layout
-  claim layout.store.has_same_contents(before.store)
-  claim layout.buffer().size < settings.buffer_size
-  claim levels_descend(layout.rungs, settings) and not any_too_dead(layout.rungs, settings)
-  claim counts_each_build(before, layout, old costs, costs)
-  claim spares_others(old costs, costs, :bulk)
-  claim costs.bulk.builds <= (old costs).bulk.builds + before.rungs.size + 1
-  claim costs.bulk.entries <= (old costs).bulk.entries + before.live_from(0)
-  claim if before.buffer().size < settings.buffer_size {
-    identical(layout.buffer(), before.buffer())
-      and identical(layout.buffer_index, before.buffer_index)
-  } else {
-    layout.buffer().is_empty()
-  }
-
-  claim if before.buffer().size < settings.buffer_size
-      and levels_descend(before.rungs, settings)
-      and not any_too_dead(before.rungs, settings) {
-    identical(layout, before) and costs == old costs
-  }
-
-  is_full = layout.buffer().size >= settings.buffer_size
-  if not is_full and rungs_fit(layout.rungs, settings) { return }
-
-  // What a full buffer takes in is settled first, so from here on it counts as one rung.
-  if is_full {
-    layout.spill(first_to_merge(layout, settings, layout.rungs.size, :size))
-  }
-
-  prove layout.buffer().size >= before.buffer().size
-
-  // This only picks an order. The claims hold whichever it is, so they don't depend on the sort.
-  var buffer_at = layout.rungs.size
-  if is_cheaper_sorted(parts_of(layout, settings, buffer_at), settings) {
-    sort_by_live(edit layout)
-    if is_full {
-      buffer_at = layout.rungs.count(rung => rung.live() >= layout.buffer().size)
-    }
-  }
-
-  rebuild_in_order(edit layout, edit costs, settings, buffer_at)
-}
-
-// Puts the rungs in order of their live entries, most first, with ties as they stand.
-fn sort_by_live<K: Key + Copy + Owned, V: Owned, Index: Owned>(edit layout: Layout<K, V, Index>) {
-  spec before = old layout
-  claim built_once(before, layout, 0)
-  claim layout.store.has_same_contents(before.store)
-  claim identical(layout.buffer(), before.buffer())
-    and identical(layout.buffer_index, before.buffer_index)
-  claim layout.rungs.size == before.rungs.size and layout.live_from(0) == before.live_from(0)
-
-  for number in reverse 0..layout.rungs.size {
-    live = layout.rungs[number].live()
-    passed = layout.rungs[number + 1..].count(later => later.live() > live)
-    layout.rotate(number, number + 1, number + 1 + passed)
-  }
-}
-
-// Fits the settings by rebuilding rungs alone or with their neighbors. A full buffer counts as
-// standing after the first `buffer_at` rungs, and any other is left alone.
-fn rebuild_in_order<K: Key + Copy + Owned, V: Owned, Index: Owned>(
-  edit layout: Layout<K, V, Index>,
-  edit costs: Costs,
-  settings: Settings,
-  buffer_at: Size,
-) {
-  require buffer_at <= layout.rungs.size
-  require buffer_at == layout.rungs.size or layout.buffer().size >= settings.buffer_size
-  spec before = old layout
-  claim layout.store.has_same_contents(before.store)
-  claim levels_descend(layout.rungs, settings) and not any_too_dead(layout.rungs, settings)
-  claim counts_each_build(before, layout, old costs, costs)
-  claim spares_others(old costs, costs, :bulk)
-  claim costs.bulk.builds <= (old costs).bulk.builds + before.rungs.size + 1
-  claim costs.bulk.entries <= (old costs).bulk.entries + before.live_from(0)
-  claim if before.buffer().size < settings.buffer_size {
-    identical(layout.buffer(), before.buffer())
-      and identical(layout.buffer_index, before.buffer_index)
-  } else {
-    layout.buffer().is_empty()
-  }
-
-  parts = parts_of(layout, settings, buffer_at)
-  groups = cheapest_groups(parts, settings)
-
-  // Going from the smallest to the largest means that no build renumbers the rungs still to do.
-  spec start = layout
-  for at, group in reverse groups {
-    invariant layout.store.has_same_contents(start.store)
-    invariant counts_each_build(start, layout, old costs, costs)
-    invariant spares_others(old costs, costs, :bulk)
-    invariant costs.bulk.builds <= (old costs).bulk.builds + parts.size - end_of(groups, at)
-    invariant if end_of(groups, at) <= buffer_at < parts.size {
-      layout.buffer().is_empty()
-    } else {
-      identical(layout.buffer(), start.buffer())
-        and identical(layout.buffer_index, start.buffer_index)
-    }
-
-    invariant {
-      left = rungs_in(end_of(groups, at), buffer_at)
-      left <= layout.rungs.size
-        and left <= start.rungs.size
-        and identical(layout.rungs[..left], start.rungs[..left])
-        and (every n in 0..=left { layout.live_from(n) == start.live_from(n) })
-        and costs.bulk.entries
-          <= (old costs).bulk.entries + start.live_from(left) - layout.buffer().size
-        and fit_below(groups[..at], layout.rungs[left..], settings)
-    }
-
-    first = rungs_in(group.first, buffer_at)
-    end = rungs_in(group.end, buffer_at)
-    prove group.first == end_of(groups, at) and group.end == end_of(groups, at + 1)
-    proof live_in_parts(start, parts, settings, buffer_at, group.first, group.end)
-    spec later = layout.rungs[end..]
-    if group.first <= buffer_at < group.end {
-      charge(edit costs, :bulk, rebuild_with_buffer(edit layout, first, end))
-    } else if not group.is_kept {
-      charge(edit costs, :bulk, layout.rebuild_between(first, end))
-    }
-
-    proof one_more_fits(groups, at, later, layout.rungs[first..], settings)
-  }
-}
-
-// Replaces the rungs in first..end, and the buffer, with one rung of their live entries. The later
-// rungs make way while it's built, since only neighbors can be merged. Returns its size.
-fn rebuild_with_buffer<K: Key + Copy + Owned, V: Owned, Index: Owned>(
-  edit layout: Layout<K, V, Index>,
-  first: Size,
-  end: Size,
-) -> Size {
-  require first <= end <= layout.rungs.size and not layout.buffer().is_empty()
-  spec before = old layout
-  claim result == before.live_from(first) - before.live_from(end) + before.buffer().size
-  claim built_once(before, layout, result) and result > 0
-  claim layout.store.has_same_contents(before.store) and layout.buffer().is_empty()
-  claim every number in 0..=first { layout.live_from(number) == before.live_from(number) }
-  claim layout.rungs.size == before.rungs.size - (end - first) + 1
-  claim identical(layout.rungs[..first], before.rungs[..first])
-  claim layout.rungs[first].dead == 0 and layout.rungs[first].size() == result
-  claim every number in first + 1..layout.rungs.size {
-    is_moved(layout.rungs[number], before.rungs[number + end - first - 1])
-  }
-
-  last = first + layout.rungs.size - end
-  prove layout.live_from(layout.rungs.size) == layout.buffer().size
-  prove layout.live_from(first) >= layout.live_from(end)
-  layout.rotate(first, end, layout.rungs.size)
-  size = layout.rebuild_from(last)
-  prove size == before.live_from(first) - before.live_from(end) + before.buffer().size
-  prove every number in first..last {
-    is_moved(layout.rungs[number], before.rungs[number + end - first])
-  }
-
-  layout.rotate(first, last, last + 1)
-  size
-}
-
-// A part for each rung, and one at `buffer_at` for the buffer if that's full.
-fn parts_of<K: Key + Copy + Owned, V: Owned, Index: Owned>(
-  layout: Layout<K, V, Index>,
-  settings: Settings,
-  buffer_at: Size,
-) -> List<Part> {
-  require buffer_at <= layout.rungs.size
-  require buffer_at == layout.rungs.size or layout.buffer().size >= settings.buffer_size
-  claim are_parts_of(result, layout, settings, buffer_at)
-
-  var parts = layout.rungs.map(rung => Part {
-    size: rung.size(),
-    live: rung.live(),
-    can_stay: not settings.has_too_many_dead(rung.dead, rung.size()),
-  })
-
-  size = layout.buffer().size
-  if size >= settings.buffer_size {
-    parts.insert(buffer_at, Part { size, live: size, can_stay: false })
-  }
-
-  parts
-}
-
-// How many of the first `count` parts are rungs.
-fn rungs_in(count: Int, buffer_at: Size) -> Int { count - Int(count > buffer_at) }
-
-fn rungs_fit<K: Owned, V: Owned, Index: Owned>(
-  rungs: [Rung<K, V, Index>],
-  settings: Settings,
-) -> Bool {
-  claim result == (levels_descend(rungs, settings) and not any_too_dead(rungs, settings))
-
-  for number, rung in rungs {
-    if settings.has_too_many_dead(rung.dead, rung.size()) { return false }
-    if number > 0 and settings.level(rungs[number - 1].size()) <= settings.level(rung.size()) {
-      return false
-    }
-  }
-
-  true
 }
 
 pub spec fn levels_descend<K: Owned, V: Owned, Index: Owned>(
@@ -710,81 +503,6 @@ pub spec fn buffer_payer<K: Owned, V: Owned, Index: Owned>(
   if not (settings.buffer_size <= size <= 1 << 56) { return none }
   last = rungs.last() else return :buffer_size
   if settings.level(last.size()) <= settings.level(size) { :growth } else { :buffer_size }
-}
-
-// Whether these rungs fit the settings, and would go on fitting with the groups' rungs before them.
-spec fn fit_below<K: Owned, V: Owned, Index: Owned>(
-  groups: [Group],
-  rungs: [Rung<K, V, Index>],
-  settings: Settings,
-) -> Bool {
-  levels_descend(rungs, settings)
-    and not any_too_dead(rungs, settings)
-    and (rungs.is_empty() or every group in groups {
-      group.size == 0 or settings.level(group.size) > settings.level(rungs[0].size())
-    })
-}
-
-proof fn one_more_fits<K: Owned, V: Owned, Index: Owned>(
-  groups: [Group],
-  at: Int,
-  later: [Rung<K, V, Index>],
-  rungs: [Rung<K, V, Index>],
-  settings: Settings,
-) {
-  require 0 <= at < groups.size and fit_below(groups[..=at], later, settings)
-  require every i in 0..at { is_above(groups[i], groups[at], settings) }
-  require rungs.size == later.size + Int(groups[at].size > 0)
-  require every i, rung in later {
-    rungs[rungs.size - later.size + i].size() == rung.size()
-      and rungs[rungs.size - later.size + i].dead == rung.dead
-  }
-
-  require groups[at].size == 0
-    or (rungs[0].size() == groups[at].size
-      and not settings.has_too_many_dead(rungs[0].dead, rungs[0].size()))
-  claim fit_below(groups[..at], rungs, settings)
-}
-
-spec fn are_parts_of<K: Key + Copy + Owned, V: Owned, Index: Owned>(
-  parts: [Part],
-  layout: Layout<K, V, Index>,
-  settings: Settings,
-  buffer_at: Size,
-) -> Bool {
-  is_full = layout.buffer().size >= settings.buffer_size
-  parts.size == layout.rungs.size + Int(is_full)
-    and buffer_at <= layout.rungs.size
-    and (is_full or buffer_at == layout.rungs.size)
-    and every n, part in parts {
-      if n == buffer_at {
-        part.live == layout.buffer().size and not part.can_stay
-      } else {
-        rung = layout.rungs[n - Int(n > buffer_at)]
-        part.size == rung.size()
-          and part.live == rung.live()
-          and part.can_stay == not settings.has_too_many_dead(rung.dead, rung.size())
-      }
-    }
-}
-
-proof fn live_in_parts<K: Key + Copy + Owned, V: Owned, Index: Owned>(
-  layout: Layout<K, V, Index>,
-  parts: [Part],
-  settings: Settings,
-  buffer_at: Size,
-  first: Size,
-  end: Size,
-) {
-  require first <= end <= parts.size and are_parts_of(parts, layout, settings, buffer_at)
-  claim parts[first..end].sum(part => part.live)
-    == layout.live_from(rungs_in(first, buffer_at))
-      - layout.live_from(rungs_in(end, buffer_at))
-      + if first <= buffer_at < end { layout.buffer().size } else { 0 }
-
-  if first < end {
-    live_in_parts(layout, parts, settings, buffer_at, first, end - 1)
-  }
 }
 
 proof fn moved_rungs_are_kept<K: Owned, V: Owned, Index: Owned>(
