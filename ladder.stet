@@ -10,10 +10,11 @@ import ./src/indexing_dead { index_all_dead }
 import ./src/layout {
   Layout, Rung, differ_only_in_dead, differ_only_in_dead_indexes, is_ready_to_subtract,
 }
-import ./src/rebuilding { any_too_dead, counts_each_build, levels_descend, settle }
+import ./src/rebuilding { any_too_dead, counts_each_build, levels_descend }
 import ./src/refitting { refit }
 import ./src/report { Cause, charge, is_charged_once, spares_others }
 import ./src/schedule
+import ./src/settling { settle }
 import ./src/store { live_count }
 import ./src/view
 import ./src/zero_limit { any_partly_dead, buffer_payer, has_one_death_at_most, is_charged_apart }
