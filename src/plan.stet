@@ -10,7 +10,7 @@
 import ./schedule { Settings }
 
 // A rung, or a full buffer with the rungs that it takes in.
-pub data Part { size: Size, live: Size, can_stay: Bool }
+pub data Part { size: Size, live: Size, can_stay: Bool, is_buffer: Bool = false }
 
 // The parts in first..end become one rung of this size, or none if that's 0. Either it's a single
 // part that's kept as it is, or it's built from their live entries.
@@ -19,13 +19,15 @@ pub data Group { first: Size, end: Size, size: Size, is_kept: Bool }
 // Groups for the parts before `end`.
 type Plan { groups: List<Group> = [], end: Size = 0 }
 
-// Whether fewer entries need building if the parts are first put in order of their live entries,
-// most first, with ties as they stand.
-pub fn is_cheaper_sorted(parts: [Part], settings: Settings) -> Bool {
-  sorted = parts.sorted_by(part => -part.live)
-  sorted != parts
-    and entries_built(cheapest_groups(sorted, settings))
-      < entries_built(cheapest_groups(parts, settings))
+// Returns the parts' numbers in order of their live entries, most first, with ties as they stand.
+// It's none unless that order builds fewer entries than the one that they're in.
+pub fn cheaper_order(parts: [Part], settings: Settings) -> List<Size>? {
+  order =
+    List<Size>.filled_by(parts.size, number => number).sorted_by(number => -parts[number].live)
+  if order.is_sorted() { return none }
+  standing = cheapest_groups(parts, settings)
+  sorted = cheapest_groups(order.map(number => parts[number]), settings)
+  if entries_built(sorted) < entries_built(standing) { order } else { none }
 }
 
 // Returns the groups, in order, that build the fewest entries and then leave the most rungs.

@@ -38,6 +38,14 @@ test "rungs with too many dead are built apart, unless they shrink out of order"
   expect outcome([clean(64), too_dead(40, 0), clean(10)], growth: 2) == "64 10"
 }
 
+test "parts are put in order of their live entries, with ties as they stand, only if that's cheaper" {
+  settings = Settings { buffer_size: 4 }
+  expect cheaper_order([too_dead(80, 3), clean(20), clean(10)], settings) == [1, 2, 0]
+  expect cheaper_order([too_dead(80, 3), too_dead(40, 3), clean(20)], settings) == [2, 0, 1]
+  expect cheaper_order([too_dead(80, 3), too_dead(40, 20)], settings) is none
+  expect cheaper_order([clean(40), clean(20)], settings) is none
+}
+
 test "the tallest ladder there could be is planned" {
   parts = List.filled_by(54, n => clean(1 << (55 - n)))
   expect cheapest_groups(parts, Settings { buffer_size: 4 }).all(group => group.is_kept)

@@ -1,7 +1,7 @@
 // Makes a ladder fit new settings. plan.stet works out what to rebuild, and this carries that out.
 
 import ./layout { Layout, Rung, built_once, is_moved }
-import ./plan { Group, Part, cheapest_groups, end_of, is_above, is_cheaper_sorted }
+import ./plan { Group, Part, cheaper_order, cheapest_groups, end_of, is_above }
 import ./rebuilding { any_too_dead, counts_each_build, first_to_merge, levels_descend }
 import ./report { Costs, charge, spares_others }
 import ./schedule { Settings }
@@ -42,45 +42,16 @@ pub fn refit<K: Key + Copy + Owned, V: Owned, Index: Owned>(
   }
 
   prove layout.buffer().size >= before.buffer().size
-
-  // This only picks an order. The claims hold whichever it is, so they don't depend on the sort.
-  var buffer_at = layout.rungs.size
-  if is_cheaper_sorted(parts_of(layout, settings, buffer_at), settings) {
-    sort_by_live(edit layout)
-    if is_full {
-      buffer_at = layout.rungs.count(rung => rung.live() >= layout.buffer().size)
-    }
-  }
-
-  rebuild_in_order(edit layout, edit costs, settings, buffer_at)
+  rebuild_to_fit(edit layout, edit costs, settings)
 }
 
-// Puts the rungs in order of their live entries, most first, with ties as they stand.
-fn sort_by_live<K: Key + Copy + Owned, V: Owned, Index: Owned>(edit layout: Layout<K, V, Index>) {
-  spec before = old layout
-  claim built_once(before, layout, 0)
-  claim layout.store.has_same_contents(before.store)
-  claim identical(layout.buffer(), before.buffer())
-    and identical(layout.buffer_index, before.buffer_index)
-  claim layout.rungs.size == before.rungs.size and layout.live_from(0) == before.live_from(0)
-
-  for number in reverse 0..layout.rungs.size {
-    live = layout.rungs[number].live()
-    passed = layout.rungs[number + 1..].count(later => later.live() > live)
-    layout.rotate(number, number + 1, number + 1 + passed)
-  }
-}
-
-// Fits the settings by rebuilding rungs alone or with their neighbors. A full buffer counts as
-// standing after the first `buffer_at` rungs, and any other is left alone.
-fn rebuild_in_order<K: Key + Copy + Owned, V: Owned, Index: Owned>(
+// Fits the settings by rebuilding rungs alone or with their neighbors, once they're lined up. A
+// buffer that isn't full is left alone.
+fn rebuild_to_fit<K: Key + Copy + Owned, V: Owned, Index: Owned>(
   edit layout: Layout<K, V, Index>,
   edit costs: Costs,
   settings: Settings,
-  buffer_at: Size,
 ) {
-  require buffer_at <= layout.rungs.size
-  require buffer_at == layout.rungs.size or layout.buffer().size >= settings.buffer_size
   spec before = old layout
   claim layout.store.has_same_contents(before.store)
   claim levels_descend(layout.rungs, settings) and not any_too_dead(layout.rungs, settings)
@@ -95,7 +66,7 @@ fn rebuild_in_order<K: Key + Copy + Owned, V: Owned, Index: Owned>(
     layout.buffer().is_empty()
   }
 
-  parts = parts_of(layout, settings, buffer_at)
+  parts = line_up(edit layout, settings)
   groups = cheapest_groups(parts, settings)
 
   // Going from the smallest to the largest means that no build renumbers the rungs still to do.
@@ -105,7 +76,7 @@ fn rebuild_in_order<K: Key + Copy + Owned, V: Owned, Index: Owned>(
     invariant counts_each_build(start, layout, old costs, costs)
     invariant spares_others(old costs, costs, :bulk)
     invariant costs.bulk.builds <= (old costs).bulk.builds + parts.size - end_of(groups, at)
-    invariant if end_of(groups, at) <= buffer_at < parts.size {
+    invariant if has_buffer(parts[end_of(groups, at)..]) {
       layout.buffer().is_empty()
     } else {
       identical(layout.buffer(), start.buffer())
@@ -113,7 +84,7 @@ fn rebuild_in_order<K: Key + Copy + Owned, V: Owned, Index: Owned>(
     }
 
     invariant {
-      left = rungs_in(end_of(groups, at), buffer_at)
+      left = rungs_in(parts[..end_of(groups, at)])
       left <= layout.rungs.size
         and left <= start.rungs.size
         and identical(layout.rungs[..left], start.rungs[..left])
@@ -123,18 +94,55 @@ fn rebuild_in_order<K: Key + Copy + Owned, V: Owned, Index: Owned>(
         and fit_below(groups[..at], layout.rungs[left..], settings)
     }
 
-    first = rungs_in(group.first, buffer_at)
-    end = rungs_in(group.end, buffer_at)
+    first = rungs_in(parts[..group.first])
+    end = rungs_in(parts[..group.end])
     prove group.first == end_of(groups, at) and group.end == end_of(groups, at + 1)
-    proof live_in_parts(start, parts, settings, buffer_at, group.first, group.end)
+    proof live_in_parts(start, parts, settings, group.first, group.end)
     spec later = layout.rungs[end..]
-    if group.first <= buffer_at < group.end {
+    if has_buffer(parts[group.first..group.end]) {
       charge(edit costs, :bulk, rebuild_with_buffer(edit layout, first, end))
     } else if not group.is_kept {
       charge(edit costs, :bulk, layout.rebuild_between(first, end))
     }
 
     proof one_more_fits(groups, at, later, layout.rungs[first..], settings)
+  }
+}
+
+// Moves the rungs into the cheaper order, if there is one, and returns the parts as they then
+// stand. The claims hold whichever order that is, so they don't depend on the sort.
+fn line_up<K: Key + Copy + Owned, V: Owned, Index: Owned>(
+  edit layout: Layout<K, V, Index>,
+  settings: Settings,
+) -> List<Part> {
+  claim is_reordered(old layout, layout)
+  claim are_parts_of(result, layout, settings)
+
+  standing = parts_of(layout, settings)
+  order = cheaper_order(standing, settings) else return standing
+  put_in_order(edit layout, order.filter(number => not standing[number].is_buffer))
+
+  // A full buffer's entries have to stay at the end of the store, so only its part moves.
+  var parts = parts_of(layout, settings)
+  if order.find_where(number => standing[number].is_buffer) is some(place) {
+    parts[place..].rotate_right(1)
+  }
+
+  parts
+}
+
+// Moves the rungs into the order in which their numbers are listed.
+fn put_in_order<K: Key + Copy + Owned, V: Owned, Index: Owned>(
+  edit layout: Layout<K, V, Index>,
+  order: [Size],
+) {
+  claim is_reordered(old layout, layout)
+
+  // The rungs after this one are already in order, so it passes those that are listed before it.
+  for number in reverse 0..layout.rungs.size {
+    place = order.find(number) else panic("every rung is listed")
+    passed = order[..place].count(other => other > number)
+    layout.rotate(number, number + 1, number + 1 + passed)
   }
 }
 
@@ -172,15 +180,13 @@ fn rebuild_with_buffer<K: Key + Copy + Owned, V: Owned, Index: Owned>(
   size
 }
 
-// A part for each rung, and one at `buffer_at` for the buffer if that's full.
+// A part for each rung, and then one for the buffer if that's full.
 fn parts_of<K: Key + Copy + Owned, V: Owned, Index: Owned>(
   layout: Layout<K, V, Index>,
   settings: Settings,
-  buffer_at: Size,
 ) -> List<Part> {
-  require buffer_at <= layout.rungs.size
-  require buffer_at == layout.rungs.size or layout.buffer().size >= settings.buffer_size
-  claim are_parts_of(result, layout, settings, buffer_at)
+  claim are_parts_of(result, layout, settings)
+  claim every number, part in result { part.is_buffer == (number == layout.rungs.size) }
 
   var parts = layout.rungs.map(rung => Part {
     size: rung.size(),
@@ -190,14 +196,14 @@ fn parts_of<K: Key + Copy + Owned, V: Owned, Index: Owned>(
 
   size = layout.buffer().size
   if size >= settings.buffer_size {
-    parts.insert(buffer_at, Part { size, live: size, can_stay: false })
+    parts.push(Part { size, live: size, can_stay: false, is_buffer: true })
   }
 
   parts
 }
 
-// How many of the first `count` parts are rungs.
-fn rungs_in(count: Int, buffer_at: Size) -> Int { count - Int(count > buffer_at) }
+fn rungs_in(parts: [Part]) -> Size { parts.count(part => not part.is_buffer) }
+fn has_buffer(parts: [Part]) -> Bool { rungs_in(parts) < parts.size }
 
 fn rungs_fit<K: Owned, V: Owned, Index: Owned>(
   rungs: [Rung<K, V, Index>],
@@ -215,6 +221,40 @@ fn rungs_fit<K: Owned, V: Owned, Index: Owned>(
   true
 }
 
+// Whether a call has at most moved rungs. It has built nothing, and left the keys and the buffer.
+spec fn is_reordered<K: Key + Copy + Owned, V: Owned, Index: Owned>(
+  before: Layout<K, V, Index>,
+  after: Layout<K, V, Index>,
+) -> Bool {
+  built_once(before, after, 0)
+    and after.store.has_same_contents(before.store)
+    and identical(after.buffer(), before.buffer())
+    and identical(after.buffer_index, before.buffer_index)
+    and after.rungs.size == before.rungs.size
+    and after.live_from(0) == before.live_from(0)
+}
+
+// Whether the parts are the rungs, in order, with the buffer anywhere among them if it's full.
+spec fn are_parts_of<K: Key + Copy + Owned, V: Owned, Index: Owned>(
+  parts: [Part],
+  layout: Layout<K, V, Index>,
+  settings: Settings,
+) -> Bool {
+  parts.size == layout.rungs.size + Int(layout.buffer().size >= settings.buffer_size)
+    and rungs_in(parts) == layout.rungs.size
+    and every n, part in parts {
+      if part.is_buffer {
+        part.live == layout.buffer().size and not part.can_stay
+      } else {
+        number = rungs_in(parts[..n])
+        number < layout.rungs.size
+          and part.size == layout.rungs[number].size()
+          and part.live == layout.rungs[number].live()
+          and part.can_stay == not settings.has_too_many_dead(layout.rungs[number].dead, part.size)
+      }
+    }
+}
+
 // Whether these rungs fit the settings, and would go on fitting with the groups' rungs before them.
 spec fn fit_below<K: Owned, V: Owned, Index: Owned>(
   groups: [Group],
@@ -226,28 +266,6 @@ spec fn fit_below<K: Owned, V: Owned, Index: Owned>(
     and (rungs.is_empty() or every group in groups {
       group.size == 0 or settings.level(group.size) > settings.level(rungs[0].size())
     })
-}
-
-spec fn are_parts_of<K: Key + Copy + Owned, V: Owned, Index: Owned>(
-  parts: [Part],
-  layout: Layout<K, V, Index>,
-  settings: Settings,
-  buffer_at: Size,
-) -> Bool {
-  is_full = layout.buffer().size >= settings.buffer_size
-  parts.size == layout.rungs.size + Int(is_full)
-    and buffer_at <= layout.rungs.size
-    and (is_full or buffer_at == layout.rungs.size)
-    and every n, part in parts {
-      if n == buffer_at {
-        part.live == layout.buffer().size and not part.can_stay
-      } else {
-        rung = layout.rungs[n - Int(n > buffer_at)]
-        part.size == rung.size()
-          and part.live == rung.live()
-          and part.can_stay == not settings.has_too_many_dead(rung.dead, rung.size())
-      }
-    }
 }
 
 proof fn one_more_fits<K: Owned, V: Owned, Index: Owned>(
@@ -275,17 +293,15 @@ proof fn live_in_parts<K: Key + Copy + Owned, V: Owned, Index: Owned>(
   layout: Layout<K, V, Index>,
   parts: [Part],
   settings: Settings,
-  buffer_at: Size,
   first: Size,
   end: Size,
 ) {
-  require first <= end <= parts.size and are_parts_of(parts, layout, settings, buffer_at)
+  require first <= end <= parts.size and are_parts_of(parts, layout, settings)
+  claim rungs_in(parts[..first]) <= rungs_in(parts[..end]) <= layout.rungs.size
   claim parts[first..end].sum(part => part.live)
-    == layout.live_from(rungs_in(first, buffer_at))
-      - layout.live_from(rungs_in(end, buffer_at))
-      + if first <= buffer_at < end { layout.buffer().size } else { 0 }
+    == layout.live_from(rungs_in(parts[..first]))
+      - layout.live_from(rungs_in(parts[..end]))
+      + if has_buffer(parts[first..end]) { layout.buffer().size } else { 0 }
 
-  if first < end {
-    live_in_parts(layout, parts, settings, buffer_at, first, end - 1)
-  }
+  if first < end { live_in_parts(layout, parts, settings, first, end - 1) }
 }
