@@ -310,7 +310,7 @@ pub fn Layout.rebuild_between(edit self, first: Size, end: Size) -> ignorable Si
   prove @live_from(first) - @live_from(end) == live_count(@store.live[start..old_end])
   @rungs.remove_range(first, end)  // The old indexes are freed before the new one is built.
   dropped = @store.sweep_between(start, old_end)
-  move_down(edit @rungs[first..], dropped)
+  shift(edit @rungs[first..], -dropped)
 
   // The other rungs still have the same entries, wherever those now are.
   prove every number, rung in @rungs {
@@ -370,8 +370,8 @@ pub fn Layout.rotate(edit self, first: Size, middle: Size, end: Size) {
   split = start_of(@rungs, middle)
   stop = start_of(@rungs, end)
   @store.rotate(start, split, stop)
-  move_up(edit @rungs[first..middle], stop - split)
-  move_down(edit @rungs[middle..end], split - start)
+  shift(edit @rungs[first..middle], stop - split)
+  shift(edit @rungs[middle..end], start - split)
   @rungs[first..end].rotate_left(middle - first)
 
   // Each rung still has the same entries, wherever those now are.
@@ -404,25 +404,14 @@ pub fn Layout.rotate(edit self, first: Size, middle: Size, end: Size) {
   prove start_of(@rungs, turn) == start + stop - split
 }
 
-fn move_up<K: Owned, V: Owned, Index: Owned>(edit rungs: [Rung<K, V, Index>], distance: Size) {
+// Records that these rungs' entries have moved up the store, or down it if `distance` is negative.
+fn shift<K: Owned, V: Owned, Index: Owned>(edit rungs: [Rung<K, V, Index>], distance: Int) {
   claim every number, rung in rungs {
     is_moved(rung, (old rungs)[number]) and rung.start == (old rungs)[number].start + distance
   }
 
   for edit rung in rungs {
-    rung.end += distance
-    rung.start += distance
-  }
-}
-
-fn move_down<K: Owned, V: Owned, Index: Owned>(edit rungs: [Rung<K, V, Index>], distance: Size) {
-  claim every number, rung in rungs {
-    is_moved(rung, (old rungs)[number]) and rung.start == (old rungs)[number].start - distance
-  }
-
-  for edit rung in rungs {
-    rung.start -= distance
-    rung.end -= distance
+    (rung.start, rung.end) = (rung.start + distance, rung.end + distance)
   }
 }
 
