@@ -279,10 +279,7 @@ pub fn Layout.rebuild_from(edit self, first: Size) -> ignorable Size {
   start = @buffer_start()
   end = @store.entries.size
   if start < end {
-    built = Built.new(@store.entries[start..end], @builder)
-    @rungs.push(Rung { start, end, dead: 0, built })
-    proof a_new_rung_knows_its_dead(@rungs[first], @store, @builder, @growth)
-    @built_sizes = proof_only(@built_sizes + [end - start])
+    @rungs.push(build_rung(@store, start, end, @builder, edit @built_sizes))
   }
 
   end - start
@@ -336,10 +333,7 @@ pub fn Layout.rebuild_between(edit self, first: Size, end: Size) -> ignorable Si
 
   new_end = old_end - dropped
   if start < new_end {
-    built = Built.new(@store.entries[start..new_end], @builder)
-    @rungs.insert(first, Rung { start, end: new_end, dead: 0, built })
-    proof a_new_rung_knows_its_dead(@rungs[first], @store, @builder, @growth)
-    @built_sizes = proof_only(@built_sizes + [new_end - start])
+    @rungs.insert(first, build_rung(@store, start, new_end, @builder, edit @built_sizes))
   }
 
   prove every number in 0..=first {
@@ -347,6 +341,24 @@ pub fn Layout.rebuild_between(edit self, first: Size, end: Size) -> ignorable Si
   }
 
   new_end - start
+}
+
+// Makes a rung of the entries in start..end, which are all live, and records its build.
+fn build_rung<K: Key + Copy + Owned, V: Owned, Index: Owned>(
+  store: Store<K, V>,
+  start: Size,
+  end: Size,
+  builder: Builder<K, V, Index>,
+  edit built_sizes: ProofOnly<List<Size>>,
+) -> Rung<K, V, Index> {
+  claim result.start == start and result.end == end and result.dead == 0
+  claim identical(result.built.source, store.entries[start..end]) and builder.has_made(result.built)
+  claim if every at in start..end { store.live[at] } {
+    every growth: Growth { knows_its_dead(result, store.live, builder, growth) }
+  }
+
+  built_sizes = proof_only(built_sizes + [end - start])
+  Rung { start, end, dead: 0, built: Built.new(store.entries[start..end], builder) }
 }
 
 // Puts the rungs in middle..end before those in first..middle. They all keep their indexes.
@@ -496,18 +508,6 @@ pub proof fn dead_indexes_were_built<K: Key + Owned, V: Owned, Index: Owned>(
       and 0 <= number < rung.dead_indexes.indexes.size {
     builder.has_made(rung.dead_indexes.indexes[number].built)
   }
-}
-
-proof fn a_new_rung_knows_its_dead<K: Key + Copy + Owned, V: Owned, Index: Owned>(
-  rung: Rung<K, V, Index>,
-  store: Store<K, V>,
-  builder: Builder<K, V, Index>,
-  growth: Growth,
-) {
-  require rung.end <= store.live.size and rung.dead_indexes.positions.is_empty()
-  require identical(rung.built.source, store.entries[rung.start..rung.end])
-  require every at in rung.start..rung.end { store.live[at] }
-  claim knows_its_dead(rung, store.live, builder, growth)
 }
 
 proof fn a_moved_rung_knows_its_dead<K: Key + Owned, V: Owned, Index: Owned>(
