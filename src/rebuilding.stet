@@ -44,12 +44,15 @@ pub fn first_to_merge<K: Key + Copy + Owned, V: Owned, Index: Owned>(
       <= settings.level(layout.live_from(number + 1))
   }
 
-  var first = from
+  var first = from, live = layout.live_from(from)
   while first > 0
       and settings.level(measure_of(layout.rungs[first - 1], measure))
-        <= settings.level(layout.live_from(first) - spared) {
-    proof levels_grow_with_size(settings, layout.live_from(first) - spared, layout.live_from(first))
+        <= settings.level(live - spared) {
+    invariant live == layout.live_from(first)
+
+    proof levels_grow_with_size(settings, live - spared, live)
     first -= 1
+    live += layout.rungs[first].live()
   }
 
   first
