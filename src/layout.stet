@@ -252,7 +252,7 @@ pub fn Layout.spill(edit self, first: Size) {
   start = start_of(@rungs, first)
   @rungs.truncate(first)
   @buffer_index = none
-  @store.sweep(start)
+  _ = @store.sweep(start, @store.entries.size)
   prove every number in 0..=first {
     start_of(@rungs, number) == start_of(old @rungs, number) and start_of(@rungs, number) <= start
   }
@@ -306,7 +306,7 @@ pub fn Layout.rebuild_between(edit self, first: Size, end: Size) -> ignorable Si
   old_end = @rungs[end - 1].end
   prove @live_from(first) - @live_from(end) == live_count(@store.live[start..old_end])
   @rungs.remove_range(first, end)  // The old indexes are freed before the new one is built.
-  dropped = @store.sweep_between(start, old_end)
+  dropped = @store.sweep(start, old_end)
   shift(edit @rungs[first..], -dropped)
 
   // The other rungs still have the same entries, wherever those now are.

@@ -70,28 +70,9 @@ pub fn Store.discard(edit self, at: Size) {
   if at < @entries.size and @live[at] { @positions[@entries[at].key] = at }
 }
 
-// Drops every dead entry from `start` on. The entries before it stay where they are.
-pub fn Store.sweep(edit self, start: Size) {
-  require start <= @live.size
-  claim @entries.size == start + live_count((old @live)[start..])
-  claim identical(@entries[..start], old @entries[..start]) and @live[..start] == old @live[..start]
-  claim every at in start..@live.size { @live[at] }
-  claim every at in 0..=start { live_count(@live[at..]) == live_count((old @live)[at..]) }
-  claim @has_same_contents(old self)
-
-  for at in reverse start..@live.size {
-    invariant @live.size == at + live_count((old @live)[at..])
-    invariant @live[..at] == old @live[..at]
-
-    if not @live[at] { @discard(at) }
-  }
-
-  prove live_count(@live[start..]) == live_count((old @live)[start..])
-}
-
 // Drops every dead entry in start..end, and returns how many there were. The entries before those
 // stay where they are, and the ones after them move down and keep their order.
-pub fn Store.sweep_between(edit self, start: Size, end: Size) -> Size {
+pub fn Store.sweep(edit self, start: Size, end: Size) -> Size {
   require start <= end <= @live.size
   claim result == end - start - live_count((old @live)[start..end])
   claim @entries.size == old @entries.size - result
@@ -118,7 +99,7 @@ pub fn Store.sweep_between(edit self, start: Size, end: Size) -> Size {
   }
 
   // allow(slow-guard): it only reads a flag for each entry that's dropped.
-  @cut(live_end, end)
+  if live_end < end { @cut(live_end, end) }
   prove live_count(@live[start..live_end]) == live_end - start
   prove live_count(@live[start..]) == live_count((old @live)[start..])
   end - live_end

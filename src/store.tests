@@ -21,7 +21,7 @@ test "a key can only be hidden once" {
 test "a sweep drops the dead from its start on, and still finds the entries that it moved" {
   var store = store_of(["a", "b", "c", "d", "e", "f"])
   for key in ["a", "c", "f"] { _ = store.hide(key) }
-  store.sweep(2)
+  expect store.sweep(2, 6) == 2
   expect store.entries.map(entry => entry.key) == ["a", "b", "e", "d"]
   expect store.live == [false, true, true, true]
   expect store.get("b") == 1 and store.get("d") == 3 and store.get("e") == 4
@@ -30,7 +30,7 @@ test "a sweep drops the dead from its start on, and still finds the entries that
 test "a sweep of the middle keeps the later entries in order, dead or alive, and still finds them" {
   var store = store_of(["a", "b", "c", "d", "e", "f", "g", "h"])
   for key in ["a", "b", "d", "g"] { _ = store.hide(key) }
-  expect store.sweep_between(1, 5) == 2
+  expect store.sweep(1, 5) == 2
   expect store.entries.map(entry => entry.key) == ["a", "e", "c", "f", "g", "h"]
   expect store.live == [false, true, true, true, false, true]
   expect store.get("c") == 2 and store.get("e") == 4 and store.get("f") == 5 and store.get("h") == 7
@@ -41,7 +41,7 @@ test "every key is found after a sweep of the middle, whether few entries move o
   for key in 0..100 { _ = store.put(key, key) }
   start = each(0, 50, 92, 96)
   for key in [start, start + 2, 99] { _ = store.hide(key) }
-  expect store.sweep_between(start, start + 3) == 2
+  expect store.sweep(start, start + 3) == 2
   for key in 0..100 {
     expect store.get(key) == if [start, start + 2, 99].has(key) { none } else { some(key) }
   }
