@@ -313,26 +313,9 @@ pub fn Layout.rebuild_between(edit self, first: Size, end: Size) -> ignorable Si
   dropped = @store.sweep(start, old_end)
   shift(edit @rungs[first..], -dropped)
 
-  // The other rungs still have the same entries, wherever those now are.
-  prove every number, rung in @rungs {
-    was = (old @rungs)[if number < first { number } else { number + end - first }]
-    is_moved(rung, was)
-      and rung.end <= @store.live.size
-      and @store.live[rung.start..rung.end] == (old @store.live)[was.start..was.end]
-      and identical(@store.entries[rung.start..rung.end], (old @store.entries)[was.start..was.end])
-  }
-
-  prove every rung in @rungs {
-    rung.size() - rung.dead == live_count(@store.live[rung.start..rung.end])
-  }
-
-  prove every number, rung in @rungs { knows_its_dead(rung, @store.live, @builder, @growth) } by {
-    was = (old @rungs)[if number < first { number } else { number + end - first }]
-    a_moved_rung_knows_its_dead(was, old @store.live, rung, @store.live, @builder, @growth)
-  }
-
-  prove every rung in @rungs {
-    identical(rung.built.source, @store.entries[rung.start..rung.end])
+  prove every number, rung in @rungs { is_intact(rung, @store, @builder, @growth) } by {
+    was = if number < first { number } else { number + end - first }
+    a_moved_rung_is_intact(old self, was, rung, @store)
   }
 
   new_end = old_end - dropped
@@ -390,27 +373,14 @@ pub fn Layout.rotate(edit self, first: Size, middle: Size, end: Size) {
   shift(edit @rungs[middle..end], start - split)
   @rungs[first..end].rotate_left(middle - first)
 
-  // Each rung still has the same entries, wherever those now are.
   prove every number, rung in @rungs {
     was = before.rungs[rotated(number, first, turn, end)]
     is_moved(rung, was) and rung.start == rotated(was.start, start, split, stop)
   }
 
   prove every number, rung in @rungs { rung.start == start_of(@rungs, number) }
-  prove every number, rung in @rungs {
-    was = before.rungs[rotated(number, first, turn, end)]
-    rung.end <= @store.live.size
-      and @store.live[rung.start..rung.end] == before.store.live[was.start..was.end]
-      and identical(@store.entries[rung.start..rung.end], before.store.entries[was.start..was.end])
-  }
-
-  prove every rung in @rungs {
-    rung.size() - rung.dead == live_count(@store.live[rung.start..rung.end])
-  }
-
-  prove every number, rung in @rungs { knows_its_dead(rung, @store.live, @builder, @growth) } by {
-    was = before.rungs[rotated(number, first, turn, end)]
-    a_moved_rung_knows_its_dead(was, before.store.live, rung, @store.live, @builder, @growth)
+  prove every number, rung in @rungs { is_intact(rung, @store, @builder, @growth) } by {
+    a_moved_rung_is_intact(before, rotated(number, first, turn, end), rung, @store)
   }
 
   prove every number in 0..=first {

@@ -1,18 +1,36 @@
 // The lemmas behind the claims in src/layout.stet.
 part of layout
 
-proof fn a_moved_rung_knows_its_dead<K: Key + Owned, V: Owned, Index: Owned>(
-  was: Rung<K, V, Index>,
-  was_live: [Bool],
+// Whether a rung's count of its dead, its index and its indexes of the dead are true to the store.
+spec fn is_intact<K: Key + Copy + Owned, V: Owned, Index: Owned>(
   rung: Rung<K, V, Index>,
-  live: [Bool],
+  store: Store<K, V>,
   builder: Builder<K, V, Index>,
   growth: Growth,
+) -> Bool {
+  rung.end <= store.live.size
+    and rung.size() - rung.dead == live_count(store.live[rung.start..rung.end])
+    and identical(rung.built.source, store.entries[rung.start..rung.end])
+    and builder.has_made(rung.built)
+    and knows_its_dead(rung, store.live, builder, growth)
+}
+
+// The rung that had this number is still intact, if its entries and their flags have moved with it.
+proof fn a_moved_rung_is_intact<K: Key + Copy + Owned, V: Owned, Index: Owned>(
+  before: Layout<K, V, Index>,
+  number: Int,
+  rung: Rung<K, V, Index>,
+  store: Store<K, V>,
 ) {
-  require was.end <= was_live.size and knows_its_dead(was, was_live, builder, growth)
-  require is_moved(rung, was) and rung.end <= live.size
-  require live[rung.start..rung.end] == was_live[was.start..was.end]
-  claim knows_its_dead(rung, live, builder, growth)
+  require 0 <= number < before.rungs.size and rung.end <= store.live.size
+
+  spec was = before.rungs[number]
+
+  require is_moved(rung, was)
+  require store.live[rung.start..rung.end] == before.store.live[was.start..was.end]
+  require identical(store.entries[rung.start..rung.end], before.store.entries[was.start..was.end])
+
+  claim is_intact(rung, store, before.builder, before.growth)
 }
 
 proof fn a_cut_rung_knows_its_dead<K: Key + Owned, V: Owned, Index: Owned>(
