@@ -6,6 +6,8 @@
 
 pub module
 
+part proofs/ladder
+
 import ./src/indexing_dead { index_all_dead }
 import ./src/layout {
   Layout, Rung, differ_only_in_dead, differ_only_in_dead_indexes, is_ready_to_subtract,
@@ -90,18 +92,7 @@ pub fn Ladder.put(edit self, take key: K, take value: V) -> ignorable Bool {
   }
 
   is_new = @layout.put(key, value)
-  prove any_too_dead(@layout.rungs, @settings) == death_passes_limit(old self, old key)
-  prove if @settings.max_dead_percent == 0 and death_passes_limit(old self, old key) {
-    has_one_death_at_most(@layout.rungs)
-      and any_partly_dead(@layout.rungs) == shares_its_rung(old self, old key)
-      and buffer_payer(@layout.rungs, @layout.buffer().size, @settings)
-        == buffer_payer(old @layout.rungs, (old @layout).buffer().size + 1, @settings)
-  } by {
-    prove every rung in old @layout.rungs { rung.dead == 0 }
-    prove has_one_death_at_most(@layout.rungs)
-    prove any_partly_dead(@layout.rungs) == shares_its_rung(old self, old key)
-  }
-
+  proof a_put_kills_just_the_old_entry(old self, old key, @layout)
   @changes += 1
   settle(edit @layout, edit @costs, @settings)
   is_new
@@ -414,22 +405,4 @@ spec fn death_passes_limit<K: Key + Copy + Owned, V: Owned, Index: Owned>(
 spec fn last_value<K: Key, V>(pairs: [(K, V)], key: K, before: V?) -> V? {
   last = pairs.last() else return before
   if last.0 == key { some(last.1) } else { last_value(pairs[..pairs.size - 1], key, before) }
-}
-
-proof fn levels_bound_height<K: Owned, V: Owned, Index: Owned>(
-  rungs: [Rung<K, V, Index>],
-  settings: Settings,
-) {
-  require levels_descend(rungs, settings)
-  claim rungs.size <= 1 or settings.level_start(rungs.size - 1) <= rungs[0].size()
-
-  if rungs.size > 1 {
-    // Each rung is at least one level below the last, and no level is below 0.
-    prove every i in 0..rungs.size {
-      settings.level(rungs[i].size()) + i <= settings.level(rungs[0].size())
-    }
-
-    prove settings.level(rungs[rungs.size - 1].size()) >= 0
-    power_grows_with_exponent(settings.growth, rungs.size - 1, settings.level(rungs[0].size()))
-  }
 }
