@@ -338,6 +338,7 @@ fn build_rung<K: Key + Copy + Owned, V: Owned, Index: Owned>(
   builder: Builder<K, V, Index>,
   edit built_sizes: ProofOnly<List<Size>>,
 ) -> Rung<K, V, Index> {
+  require start < end <= store.entries.size
   claim result.start == start and result.end == end and result.dead == 0
   claim identical(result.built.source, store.entries[start..end]) and builder.has_made(result.built)
   claim if every at in start..end { store.live[at] } {

@@ -1,5 +1,7 @@
 // Makes a ladder fit new settings. plan.stet works out what to rebuild, and this carries that out.
 
+part proofs/refitting
+
 import ./layout { Layout, Rung, built_once, is_moved }
 import ./plan { Group, Part, cheaper_order, cheapest_groups, end_of, is_above }
 import ./rebuilding { any_too_dead, counts_each_build, first_to_merge, levels_descend }
@@ -125,7 +127,9 @@ fn line_up<K: Key + Copy + Owned, V: Owned, Index: Owned>(
   // A full buffer's entries have to stay at the end of the store, so only its part moves.
   var parts = parts_of(layout, settings)
   if order.find_where(number => standing[number].is_buffer) is some(place) {
+    proof rungs_before_each_part(parts, layout.rungs.size)
     parts[place..].rotate_right(1)
+    proof rungs_before_each_part(parts, place)
   }
 
   parts
@@ -266,42 +270,4 @@ spec fn fit_below<K: Owned, V: Owned, Index: Owned>(
     and (rungs.is_empty() or every group in groups {
       group.size == 0 or settings.level(group.size) > settings.level(rungs[0].size())
     })
-}
-
-proof fn one_more_fits<K: Owned, V: Owned, Index: Owned>(
-  groups: [Group],
-  at: Int,
-  later: [Rung<K, V, Index>],
-  rungs: [Rung<K, V, Index>],
-  settings: Settings,
-) {
-  require 0 <= at < groups.size and fit_below(groups[..=at], later, settings)
-  require every i in 0..at { is_above(groups[i], groups[at], settings) }
-  require rungs.size == later.size + Int(groups[at].size > 0)
-  require every i, rung in later {
-    rungs[rungs.size - later.size + i].size() == rung.size()
-      and rungs[rungs.size - later.size + i].dead == rung.dead
-  }
-
-  require groups[at].size == 0
-    or (rungs[0].size() == groups[at].size
-      and not settings.has_too_many_dead(rungs[0].dead, rungs[0].size()))
-  claim fit_below(groups[..at], rungs, settings)
-}
-
-proof fn live_in_parts<K: Key + Copy + Owned, V: Owned, Index: Owned>(
-  layout: Layout<K, V, Index>,
-  parts: [Part],
-  settings: Settings,
-  first: Size,
-  end: Size,
-) {
-  require first <= end <= parts.size and are_parts_of(parts, layout, settings)
-  claim rungs_in(parts[..first]) <= rungs_in(parts[..end]) <= layout.rungs.size
-  claim parts[first..end].sum(part => part.live)
-    == layout.live_from(rungs_in(parts[..first]))
-      - layout.live_from(rungs_in(parts[..end]))
-      + if has_buffer(parts[first..end]) { layout.buffer().size } else { 0 }
-
-  if first < end { live_in_parts(layout, parts, settings, first, end - 1) }
 }

@@ -1,0 +1,64 @@
+// The lemmas behind the claims in src/refitting.stet.
+part of refitting
+
+proof fn one_more_fits<K: Owned, V: Owned, Index: Owned>(
+  groups: [Group],
+  at: Int,
+  later: [Rung<K, V, Index>],
+  rungs: [Rung<K, V, Index>],
+  settings: Settings,
+) {
+  require 0 <= at < groups.size and fit_below(groups[..=at], later, settings)
+  require every i in 0..at { is_above(groups[i], groups[at], settings) }
+  require rungs.size == later.size + Int(groups[at].size > 0)
+  require every i, rung in later {
+    rungs[rungs.size - later.size + i].size() == rung.size()
+      and rungs[rungs.size - later.size + i].dead == rung.dead
+  }
+
+  require groups[at].size == 0
+    or (rungs[0].size() == groups[at].size
+      and not settings.has_too_many_dead(rungs[0].dead, rungs[0].size()))
+  claim fit_below(groups[..at], rungs, settings)
+}
+
+proof fn live_in_parts<K: Key + Copy + Owned, V: Owned, Index: Owned>(
+  layout: Layout<K, V, Index>,
+  parts: [Part],
+  settings: Settings,
+  first: Size,
+  end: Size,
+) {
+  require first <= end <= parts.size and are_parts_of(parts, layout, settings)
+  claim rungs_in(parts[..first]) <= rungs_in(parts[..end]) <= layout.rungs.size
+  claim parts[first..end].sum(part => part.live)
+    == layout.live_from(rungs_in(parts[..first]))
+      - layout.live_from(rungs_in(parts[..end]))
+      + if has_buffer(parts[first..end]) { layout.buffer().size } else { 0 }
+
+  counts_add_up(parts, first, end)
+  if first < end {
+    live_in_parts(layout, parts, settings, first, end - 1)
+    counts_add_up(parts, first, end - 1)
+    counts_add_up(parts, end - 1, end)
+    prove rungs_in(parts[end - 1..end]) == Int(not parts[end - 1].is_buffer)
+    prove parts[first..end].sum(part => part.live)
+      == parts[first..end - 1].sum(part => part.live) + parts[end - 1].live
+  }
+}
+
+proof fn counts_add_up(parts: [Part], first: Size, end: Size) {
+  require first <= end <= parts.size <= 1 << 48
+  claim rungs_in(parts[..end]) == rungs_in(parts[..first]) + rungs_in(parts[first..end])
+  claim rungs_in(parts) == rungs_in(parts[..end]) + rungs_in(parts[end..])
+  claim rungs_in(parts[..first]) <= first
+    and rungs_in(parts[first..end]) <= end - first
+    and rungs_in(parts[end..]) <= parts.size - end
+}
+
+// The counts, when the buffer's part is at `place`.
+proof fn rungs_before_each_part(parts: [Part], place: Size) {
+  require parts.size <= 1 << 48
+  require every n, part in parts { part.is_buffer == (n == place) }
+  claim every n in 0..=parts.size { rungs_in(parts[..n]) == n - Int(n > place) }
+}
