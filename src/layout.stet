@@ -321,8 +321,10 @@ pub fn Layout.rebuild_between(edit self, first: Size, end: Size) -> ignorable Si
   new_end = old_end - dropped
   if start < new_end {
     @rungs.insert(first, build_rung(@store, start, new_end, @builder, edit @built_sizes))
+    prove is_intact(@rungs[first], @store, @builder, @growth)
   }
 
+  prove every rung in @rungs { is_intact(rung, @store, @builder, @growth) }
   prove every number in 0..=first {
     start_of(@rungs, number) == start_of(old @rungs, number) and start_of(@rungs, number) <= start
   }
@@ -340,9 +342,8 @@ fn build_rung<K: Key + Copy + Owned, V: Owned, Index: Owned>(
 ) -> Rung<K, V, Index> {
   require start < end <= store.entries.size
   claim result.start == start and result.end == end and result.dead == 0
-  claim identical(result.built.source, store.entries[start..end]) and builder.has_made(result.built)
   claim if every at in start..end { store.live[at] } {
-    every growth: Growth { knows_its_dead(result, store.live, builder, growth) }
+    every growth: Growth { is_intact(result, store, builder, growth) }
   }
 
   built_sizes = proof_only(built_sizes + [end - start])
@@ -468,6 +469,21 @@ pub spec fn knows_its_dead<K: Key + Owned, V: Owned, Index: Owned>(
   opaque
   rung.end <= live.size
     and rung.dead_indexes.is_true_to(rung.built.source, live[rung.start..rung.end], builder, growth)
+}
+
+// Whether a rung's count of its dead, its index and its indexes of the dead are true to the store.
+spec fn is_intact<K: Key + Copy + Owned, V: Owned, Index: Owned>(
+  rung: Rung<K, V, Index>,
+  store: Store<K, V>,
+  builder: Builder<K, V, Index>,
+  growth: Growth,
+) -> Bool {
+  opaque
+  rung.end <= store.live.size
+    and rung.size() - rung.dead == live_count(store.live[rung.start..rung.end])
+    and identical(rung.built.source, store.entries[rung.start..rung.end])
+    and builder.has_made(rung.built)
+    and knows_its_dead(rung, store.live, builder, growth)
 }
 
 // The laws in proved.stet need this in the middle of a query, where they can't cite it.

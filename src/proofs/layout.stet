@@ -1,20 +1,6 @@
 // The lemmas behind the claims in src/layout.stet.
 part of layout
 
-// Whether a rung's count of its dead, its index and its indexes of the dead are true to the store.
-spec fn is_intact<K: Key + Copy + Owned, V: Owned, Index: Owned>(
-  rung: Rung<K, V, Index>,
-  store: Store<K, V>,
-  builder: Builder<K, V, Index>,
-  growth: Growth,
-) -> Bool {
-  rung.end <= store.live.size
-    and rung.size() - rung.dead == live_count(store.live[rung.start..rung.end])
-    and identical(rung.built.source, store.entries[rung.start..rung.end])
-    and builder.has_made(rung.built)
-    and knows_its_dead(rung, store.live, builder, growth)
-}
-
 // The rung that had this number is still intact, if its entries and their flags have moved with it.
 proof fn a_moved_rung_is_intact<K: Key + Copy + Owned, V: Owned, Index: Owned>(
   before: Layout<K, V, Index>,
