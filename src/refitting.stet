@@ -3,7 +3,7 @@
 part proofs/refitting
 
 import ./layout { Layout, Rung, built_once, is_moved }
-import ./plan { Group, Part, cheaper_order, cheapest_groups, end_of, is_above }
+import ./plan { Group, Part, cheaper_order, cheapest_groups, end_of, is_above, is_made_of }
 import ./rebuilding { any_too_dead, counts_each_build, first_to_merge, levels_descend }
 import ./report { Costs, charge, spares_others }
 import ./schedule { Settings }
@@ -70,12 +70,15 @@ fn rebuild_to_fit<K: Key + Copy + Owned, V: Owned, Index: Owned>(
 
   parts = line_up(edit layout, settings)
   groups = cheapest_groups(parts, settings)
+  prove parts.size == layout.rungs.size + Int(layout.buffer().size >= settings.buffer_size)
+    and rungs_in(parts) == layout.rungs.size
 
   // Going from the smallest to the largest means that no build renumbers the rungs still to do.
   spec start = layout
+  spec var left = layout.rungs.size
   for at, group in reverse groups {
-    invariant layout.store.has_same_contents(start.store)
-    invariant counts_each_build(start, layout, old costs, costs)
+    invariant layout.store.has_same_contents(before.store)
+    invariant counts_each_build(before, layout, old costs, costs)
     invariant spares_others(old costs, costs, :bulk)
     invariant costs.bulk.builds <= (old costs).bulk.builds + parts.size - end_of(groups, at)
     invariant if has_buffer(parts[end_of(groups, at)..]) {
@@ -85,21 +88,26 @@ fn rebuild_to_fit<K: Key + Copy + Owned, V: Owned, Index: Owned>(
         and identical(layout.buffer_index, start.buffer_index)
     }
 
-    invariant {
-      left = rungs_in(parts[..end_of(groups, at)])
-      left <= layout.rungs.size
-        and left <= start.rungs.size
-        and identical(layout.rungs[..left], start.rungs[..left])
-        and (every n in 0..=left { layout.live_from(n) == start.live_from(n) })
-        and costs.bulk.entries
-          <= (old costs).bulk.entries + start.live_from(left) - layout.buffer().size
-        and fit_below(groups[..at], layout.rungs[left..], settings)
-    }
+    invariant left == rungs_in(parts[..end_of(groups, at)])
+    invariant 0 <= left <= layout.rungs.size and left <= start.rungs.size
+    invariant identical(layout.rungs[..left], start.rungs[..left])
+    invariant every n in 0..=left { layout.live_from(n) == start.live_from(n) }
+    invariant costs.bulk.entries
+      <= (old costs).bulk.entries + start.live_from(left) - layout.buffer().size
+    invariant fit_below(groups[..at], layout.rungs[left..], settings)
 
     first = rungs_in(parts[..group.first])
     end = rungs_in(parts[..group.end])
     prove group.first == end_of(groups, at) and group.end == end_of(groups, at + 1)
-    proof live_in_parts(start, parts, settings, group.first, group.end)
+    proof what_a_group_holds(start, parts, settings, group)
+    prove end == left
+    prove layout.live_from(first) == start.live_from(first)
+      and layout.live_from(end) == start.live_from(end)
+    prove start.live_from(first) >= start.live_from(end)
+    prove if has_buffer(parts[group.first..group.end]) {
+      layout.buffer().size == start.buffer().size
+    }
+
     spec later = layout.rungs[end..]
     if has_buffer(parts[group.first..group.end]) {
       charge(edit costs, :bulk, rebuild_with_buffer(edit layout, first, end))
@@ -108,6 +116,7 @@ fn rebuild_to_fit<K: Key + Copy + Owned, V: Owned, Index: Owned>(
     }
 
     proof one_more_fits(groups, at, later, layout.rungs[first..], settings)
+    spec left = first
   }
 }
 
@@ -127,9 +136,9 @@ fn line_up<K: Key + Copy + Owned, V: Owned, Index: Owned>(
   // A full buffer's entries have to stay at the end of the store, so only its part moves.
   var parts = parts_of(layout, settings)
   if order.find_where(number => standing[number].is_buffer) is some(place) {
-    proof rungs_before_each_part(parts, layout.rungs.size)
+    spec was = parts
     parts[place..].rotate_right(1)
-    proof rungs_before_each_part(parts, place)
+    proof the_buffer_can_stand_anywhere(layout, settings, was, parts, place)
   }
 
   parts
@@ -244,7 +253,9 @@ spec fn are_parts_of<K: Key + Copy + Owned, V: Owned, Index: Owned>(
   layout: Layout<K, V, Index>,
   settings: Settings,
 ) -> Bool {
-  parts.size == layout.rungs.size + Int(layout.buffer().size >= settings.buffer_size)
+  opaque
+  parts.size <= 1 << 48
+    and parts.size == layout.rungs.size + Int(layout.buffer().size >= settings.buffer_size)
     and rungs_in(parts) == layout.rungs.size
     and every n, part in parts {
       if part.is_buffer {

@@ -22,6 +22,44 @@ proof fn one_more_fits<K: Owned, V: Owned, Index: Owned>(
   claim fit_below(groups[..at], rungs, settings)
 }
 
+// Says in terms of the layout what the plan says of a group in terms of its parts.
+proof fn what_a_group_holds<K: Key + Copy + Owned, V: Owned, Index: Owned>(
+  layout: Layout<K, V, Index>,
+  parts: [Part],
+  settings: Settings,
+  group: Group,
+) {
+  require parts.size <= 1 << 48
+    and are_parts_of(parts, layout, settings)
+    and is_made_of(group, parts)
+
+  spec first = rungs_in(parts[..group.first])
+  spec end = rungs_in(parts[..group.end])
+  spec takes_buffer = has_buffer(parts[group.first..group.end])
+  claim end == first + group.end - group.first - Int(takes_buffer)
+    and first <= end <= layout.rungs.size
+  claim has_buffer(parts[group.first..]) == (takes_buffer or has_buffer(parts[group.end..]))
+  claim if takes_buffer {
+    layout.buffer().size >= settings.buffer_size and not has_buffer(parts[group.end..])
+  }
+
+  claim if group.is_kept {
+    not takes_buffer
+      and end == first + 1
+      and layout.rungs[first].size() == group.size
+      and not settings.has_too_many_dead(layout.rungs[first].dead, group.size)
+  } else {
+    group.size
+      == layout.live_from(first)
+        - layout.live_from(end)
+        + if takes_buffer { layout.buffer().size } else { 0 }
+  }
+
+  live_in_parts(layout, parts, settings, group.first, group.end)
+  counts_add_up(parts, group.first, group.end)
+  counts_add_up(parts, group.first, group.first)
+}
+
 proof fn live_in_parts<K: Key + Copy + Owned, V: Owned, Index: Owned>(
   layout: Layout<K, V, Index>,
   parts: [Part],
@@ -29,7 +67,7 @@ proof fn live_in_parts<K: Key + Copy + Owned, V: Owned, Index: Owned>(
   first: Size,
   end: Size,
 ) {
-  require first <= end <= parts.size and are_parts_of(parts, layout, settings)
+  require first <= end <= parts.size <= 1 << 48 and are_parts_of(parts, layout, settings)
   claim rungs_in(parts[..first]) <= rungs_in(parts[..end]) <= layout.rungs.size
   claim parts[first..end].sum(part => part.live)
     == layout.live_from(rungs_in(parts[..first]))
@@ -54,6 +92,30 @@ proof fn counts_add_up(parts: [Part], first: Size, end: Size) {
   claim rungs_in(parts[..first]) <= first
     and rungs_in(parts[first..end]) <= end - first
     and rungs_in(parts[end..]) <= parts.size - end
+}
+
+// The parts still describe the layout once the buffer's has moved from the end to `place`.
+proof fn the_buffer_can_stand_anywhere<K: Key + Copy + Owned, V: Owned, Index: Owned>(
+  layout: Layout<K, V, Index>,
+  settings: Settings,
+  was: [Part],
+  parts: [Part],
+  place: Size,
+) {
+  spec last = layout.rungs.size
+
+  require are_parts_of(was, layout, settings)
+    and place <= last
+    and parts.size == was.size == last + 1
+  require every n, part in was { part.is_buffer == (n == last) }
+  require every n, part in parts {
+    part == was[if n == place { last } else { n - Int(n > place) }]
+  }
+
+  claim are_parts_of(parts, layout, settings)
+
+  rungs_before_each_part(was, last)
+  rungs_before_each_part(parts, place)
 }
 
 // The counts, when the buffer's part is at `place`.
