@@ -321,9 +321,12 @@ pub fn Layout.rebuild_between(edit self, first: Size, end: Size) -> ignorable Si
   new_end = old_end - dropped
   if start < new_end {
     @rungs.insert(first, build_rung(@store, start, new_end, @builder, edit @built_sizes))
+
+    // For some types, the step after this one isn't found without it.
     prove is_intact(@rungs[first], @store, @builder, @growth)
   }
 
+  // With the new rung in place, this is all that the type's claims ask of each one.
   prove every rung in @rungs { is_intact(rung, @store, @builder, @growth) }
   prove every number in 0..=first {
     start_of(@rungs, number) == start_of(old @rungs, number) and start_of(@rungs, number) <= start

@@ -60,6 +60,7 @@ proof fn what_a_group_holds<K: Key + Copy + Owned, V: Owned, Index: Owned>(
   counts_add_up(parts, group.first, group.first)
 }
 
+// This goes by several small lemmas, since some importers couldn't prove it in one piece.
 proof fn live_in_parts<K: Key + Copy + Owned, V: Owned, Index: Owned>(
   layout: Layout<K, V, Index>,
   parts: [Part],
@@ -74,15 +75,58 @@ proof fn live_in_parts<K: Key + Copy + Owned, V: Owned, Index: Owned>(
       - layout.live_from(rungs_in(parts[..end]))
       + if has_buffer(parts[first..end]) { layout.buffer().size } else { 0 }
 
+  prove rungs_in(parts) == layout.rungs.size and parts.size <= layout.rungs.size + 1
+
   counts_add_up(parts, first, end)
   if first < end {
     live_in_parts(layout, parts, settings, first, end - 1)
-    counts_add_up(parts, first, end - 1)
-    counts_add_up(parts, end - 1, end)
-    prove rungs_in(parts[end - 1..end]) == Int(not parts[end - 1].is_buffer)
-    prove parts[first..end].sum(part => part.live)
-      == parts[first..end - 1].sum(part => part.live) + parts[end - 1].live
+    live_in_one_part(layout, parts, settings, end - 1)
+    one_more_part(parts, first, end)
   }
+}
+
+proof fn live_in_one_part<K: Key + Copy + Owned, V: Owned, Index: Owned>(
+  layout: Layout<K, V, Index>,
+  parts: [Part],
+  settings: Settings,
+  n: Size,
+) {
+  require n < parts.size <= 1 << 48 and are_parts_of(parts, layout, settings)
+
+  spec number = rungs_in(parts[..n])
+  claim if parts[n].is_buffer {
+    parts[n].live == layout.buffer().size
+  } else {
+    number < layout.rungs.size
+      and parts[n].live == layout.live_from(number) - layout.live_from(number + 1)
+  }
+
+  if not parts[n].is_buffer {
+    prove number < layout.rungs.size and parts[n].live == layout.rungs[number].live()
+    live_in_one_rung(layout, number)
+  }
+}
+
+proof fn live_in_one_rung<K: Key + Copy + Owned, V: Owned, Index: Owned>(
+  layout: Layout<K, V, Index>,
+  number: Size,
+) {
+  require number < layout.rungs.size
+  claim layout.rungs[number].live() == layout.live_from(number) - layout.live_from(number + 1)
+}
+
+// What the last of the parts in first..end adds, if only one part in all is the buffer.
+proof fn one_more_part(parts: [Part], first: Size, end: Size) {
+  require first < end <= parts.size <= 1 << 48 and parts.size <= rungs_in(parts) + 1
+
+  spec last = parts[end - 1]
+  spec others = parts[first..end - 1]
+  claim parts[first..end].sum(part => part.live) == others.sum(part => part.live) + last.live
+  claim rungs_in(parts[..end]) == rungs_in(parts[..end - 1]) + Int(not last.is_buffer)
+  claim Int(has_buffer(parts[first..end])) == Int(has_buffer(others)) + Int(last.is_buffer)
+
+  counts_add_up(parts, first, end)
+  counts_add_up(parts, first, end - 1)
 }
 
 proof fn counts_add_up(parts: [Part], first: Size, end: Size) {
@@ -116,6 +160,12 @@ proof fn the_buffer_can_stand_anywhere<K: Key + Copy + Owned, V: Owned, Index: O
 
   rungs_before_each_part(was, last)
   rungs_before_each_part(parts, place)
+
+  // Each rung's part has as many rungs before it as it had.
+  prove every n in 0..parts.size {
+    number = n - Int(n > place)
+    n == place or (rungs_in(parts[..n]) == number and rungs_in(was[..number]) == number)
+  }
 }
 
 // The counts, when the buffer's part is at `place`.
