@@ -57,7 +57,6 @@ proof fn what_a_group_holds<K: Key + Copy + Owned, V: Owned, Index: Owned>(
 
   live_in_parts(layout, parts, settings, group.first, group.end)
   counts_add_up(parts, group.first, group.end)
-  counts_add_up(parts, group.first, group.first)
 }
 
 // This goes by several small lemmas, since some importers couldn't prove it in one piece.
@@ -81,7 +80,7 @@ proof fn live_in_parts<K: Key + Copy + Owned, V: Owned, Index: Owned>(
   if first < end {
     live_in_parts(layout, parts, settings, first, end - 1)
     live_in_one_part(layout, parts, settings, end - 1)
-    one_more_part(parts, first, end)
+    one_more_part(parts, first, end)  // Each side of the claim grows by that part.
   }
 }
 
@@ -101,6 +100,7 @@ proof fn live_in_one_part<K: Key + Copy + Owned, V: Owned, Index: Owned>(
       and parts[n].live == layout.live_from(number) - layout.live_from(number + 1)
   }
 
+  // A rung's part has that rung's live entries, which are what `live_from` loses by passing it.
   if not parts[n].is_buffer {
     prove number < layout.rungs.size and parts[n].live == layout.rungs[number].live()
     live_in_one_rung(layout, number)
