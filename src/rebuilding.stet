@@ -7,10 +7,9 @@ import ./layout { Layout, Rung }
 import ./report { Costs }
 import ./schedule { Settings, levels_grow_with_size }
 
-// How a rung's level is judged when a new rung after it may take it in. Its dead count if it may
-// keep them, since it then stays on the level of its `size`. They don't if this call is sure to
-// drop them, as a change does with a dead limit of 0, since it ends up on the level of its `live`
-// entries.
+// What an earlier rung's level goes by, when a new rung may take it in. Usually the earlier rung
+// could stay as it is, dead and all, so that's its `size`. After a change with a dead limit of 0,
+// it has to lose its dead anyway, so it will end up on the level of its `live` entries.
 pub type Measure = size | live
 
 pub fn measure_of<K: Owned, V: Owned, Index: Owned>(

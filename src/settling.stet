@@ -83,8 +83,8 @@ pub inline fn settle<K: Key + Copy + Owned, V: Owned, Index: Owned>(
     return
   }
 
-  // This goes from the smallest to the largest, and each build takes in what it has to of the
-  // larger rungs. So nothing that comes later can need its entries again.
+  // With a dead limit of 0, the builds go from the smallest to the largest, and each takes in what
+  // it has to of the larger rungs. So nothing that comes later can need its entries again.
   if layout.buffer().size >= settings.buffer_size {
     (cause, built) = rebuild_buffer(edit layout, settings)
     charge(edit costs, sole_payer else cause, built)
