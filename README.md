@@ -40,7 +40,7 @@ The program in demo/ does the same for a k-d tree, and compares three choices of
 ## How it works
 - New entries wait in a small *buffer*. When that's full, it's built into an index, called a *rung*.
 - Each rung is on a *level*, which goes by how many entries it stores. With the default settings, level 0 is for rungs of under 64 entries, level 1 begins at 64, level 2 at 128, and so on. A ladder has at most one rung on each level, so a new rung is merged with any that it catches up with.
-- A *change* is a `put`, a `put_all` or a `remove`. An entry that a change removes or replaces is *dead*, and the others are *live*. A dead entry stays in its rung, and counts toward its level, until that rung is rebuilt. That happens when its share of dead entries passes the *dead limit*, if not before.
+- A *change* is a `put`, a `put_all` or a `remove`. An entry that a change removes or replaces is *dead*, and the others are *live*. A dead entry in a rung stays there, and counts toward its level, until that rung is rebuilt. That happens when its share of dead entries passes the *dead limit*, if not before.
 - A query asks each rung, largest first, and then the buffer, and combines their answers in that order.
 
 ## Calls
