@@ -99,6 +99,7 @@ fn rebuild_to_fit<K: Key + Copy + Owned, V: Owned, Index: Owned>(
     first = rungs_in(parts[..group.first])
     end = rungs_in(parts[..group.end])
     prove group.first == end_of(groups, at) and group.end == end_of(groups, at + 1)
+    prove is_made_of(group, parts) and every i in 0..at { is_above(groups[i], group, settings) }
     proof what_a_group_holds(start, parts, settings, group)
     prove end == left
     prove layout.live_from(first) == start.live_from(first)
@@ -276,6 +277,7 @@ spec fn fit_below<K: Owned, V: Owned, Index: Owned>(
   rungs: [Rung<K, V, Index>],
   settings: Settings,
 ) -> Bool {
+  opaque
   levels_descend(rungs, settings)
     and not any_too_dead(rungs, settings)
     and (rungs.is_empty() or every group in groups {
